@@ -1,0 +1,72 @@
+// One person's record: their limit, when they're away, and who stands in for them.
+import time { Date }
+
+pub type Id = Int
+pub type Dollars = Decimal(2)
+pub type Limit = Dollars where it >= 0, "A limit can't be less than zero."
+
+// A run of days, which includes both its ends.
+pub data Span { first: Date, last: Date } where first <= last
+
+pub fn Span.has(self, day: Date) -> Bool { @first <= day and day <= @last }
+
+pub fn Span.overlaps(self, other: Span) -> Bool {
+  claim result == any day: Date { @has(day) and other.has(day) }
+
+  @has(other.first) or other.has(@first)
+}
+
+pub table Reason | label: Str | phrase: Str {
+  vacation       | "Vacation" | "on vacation"
+  travel         | "Travel"   | "traveling"
+  training       | "Training" | "in training"
+  leave          | "Leave"    | "on leave"
+}
+
+pub data Absence { days: Span, reason: Reason }
+
+// While its owner is away on these days, requests go to the stand-in. A cap lowers what they may
+// sign.
+pub data Handoff { stand_in: Id, days: Span, cap: Limit? = none }
+
+pub data DottedLine { project: Text, lead: Id }
+
+pub data Person {
+  key id: Id,
+  name: Text,
+  title: Text = "",
+  manager: Id? = none,
+  limit: Limit,
+  absences: List<Absence> = [],
+  handoffs: List<Handoff> = [],
+  dotted_lines: List<DottedLine> = [],
+}
+
+pub fn Person.absence_on(self, day: Date) -> Absence? {
+  @absences.first_where(absence => absence.days.has(day))
+}
+
+pub fn Person.is_away(self, day: Date) -> Bool {
+  claim result == any absence in @absences { absence.days.first <= day <= absence.days.last }
+
+  @absence_on(day) is not none
+}
+
+pub fn Person.handoff_on(self, day: Date) -> Handoff? {
+  // A handoff applies on all of its stated dates, and on no others.
+  claim match result {
+    some(handoff) => @handoffs.has(handoff) and handoff.days.first <= day <= handoff.days.last
+    none => every handoff in @handoffs { day < handoff.days.first or handoff.days.last < day }
+  }
+
+  @handoffs.first_where(handoff => handoff.days.has(day))
+}
+
+pub fn Person.lead_of(self, project: Str) -> Id? {
+  claim match result {
+    some(lead) => any line in @dotted_lines { line.project == project and line.lead == lead }
+    none => every line in @dotted_lines { line.project != project }
+  }
+
+  @dotted_lines.first_where(line => line.project == project)?.lead
+}
