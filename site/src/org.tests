@@ -1,0 +1,66 @@
+import ./helpers { ann, away, bo, cleo, dev, hand_to, lee, mia, small_org }
+
+fn under(manager: Id?, name: Str = "New") -> Details {
+  Details { name, title: "", manager, limit: 0 }
+}
+
+fn project(name: Str, lead: Id) -> Change { :dotted_line(none, DottedLine { project: name, lead }) }
+
+fn refusal(id: Id, changes: [Change]) -> Problem? {
+  var org = small_org()
+  for change in changes {
+    org.apply(id, change) catch problem { return problem }
+  }
+
+  none
+}
+
+test "managers are listed from the nearest to the top" {
+  expect small_org().managers_of(ann) == [mia, dev, cleo]
+  expect small_org().managers_of(cleo).is_empty()
+}
+
+test "reporting lines can't go in a circle" {
+  expect refusal(dev, [:revise(under(each(dev, mia, ann)))]) == :own_manager
+  expect refusal(ann, [:revise(under(bo))]) is none
+  expect refusal(ann, [:revise(under(none))]) is none
+}
+
+test "absences and handoffs may touch, but not overlap" {
+  expect refusal(mia, [:absence(none, away(1, 5)), :absence(none, away(5, 9))]) == :absences_overlap
+  expect refusal(mia, [:absence(none, away(1, 5)), :absence(none, away(6, 9))]) is none
+  first = Change.handoff(none, hand_to(bo, 1, 5))
+  expect refusal(mia, [first, :handoff(none, hand_to(lee, 5, 9))]) == :handoffs_overlap
+  expect refusal(mia, [first, :handoff(none, hand_to(lee, 6, 9))]) is none
+  expect refusal(mia, [first, :handoff(hand_to(bo, 1, 5), hand_to(lee, 2, 9))]) is none
+}
+
+test "a record that makes no sense is refused" {
+  expect refusal(mia, [:handoff(none, hand_to(mia, 1, 5))]) == :own_stand_in
+  expect refusal(mia, [:handoff(none, hand_to(99, 1, 5))]) == :unknown_person
+  expect refusal(mia, [:revise(under(99))]) == :unknown_person
+  expect refusal(mia, [project("Kite", 99)]) == :unknown_person
+  expect refusal(99, [:remove]) == :unknown_person
+  expect refusal(mia, [:hire(under(dev))]) == :same_id
+  expect refusal(7, [:hire(under(dev, name: " "))]) == :no_name
+  expect refusal(ann, [project("Kite", ann)]) == :own_lead
+  expect refusal(ann, [project(" ", lee)]) == :no_project
+  expect refusal(ann, [project("Kite", lee), project("kite", bo)]) == :same_project
+}
+
+test "when someone leaves, their reports move up and nothing points at them" {
+  var org = small_org()
+  org.apply(dev, :handoff(none, hand_to(mia, 1, 5)))
+  org.apply(dev, :handoff(none, hand_to(lee, 6, 9)))
+  org.apply(ann, project("Kite", mia))
+  org.apply(mia, :remove)
+  expect org.reports_of(dev).map(person => person.id) == [ann, bo, lee]
+  expect org.person(dev).handoffs == [hand_to(lee, 6, 9)]
+  expect org.person(ann).dotted_lines.is_empty()
+}
+
+test "the last person can't leave" {
+  var org = small_org()
+  for id in [cleo, dev, mia, ann, bo] { org.apply(id, :remove) }
+  expect org.apply(lee, :remove) fails Problem.nobody
+}
