@@ -1,0 +1,114 @@
+// The company that the page starts with. Its dates count from today, so it's never out of date.
+import time { Date }
+import ./attempts { Amount, Request }
+import ./org { Org }
+import ./people { Absence, DottedLine, Handoff, Id, Limit, Person, Reason, Span }
+
+table Staff | full_name: Str   | title: Str         | limit: Limit {
+  helena    | "Helena Voss"    | "Chief executive"  | 100_000
+  ingrid    | "Ingrid Solberg" | "Finance director" | 50_000
+  marcus    | "Marcus Bell"    | "Head of product"  | 25_000
+  priya     | "Priya Raman"    | "Design manager"   | 5_000
+  wen       | "Wen Zhao"       | "Hardware manager" | 10_000
+  tomas     | "Tomás Reyes"    | "Deputy manager"   | 3_000
+  sam       | "Sam Okafor"     | "Senior designer"  | 2_500
+  jonas     | "Jonas Berg"     | "Model maker"      | 0
+  amara     | "Amara Diallo"   | "Design intern"    | 0
+  noor      | "Noor Haddad"    | "Staff engineer"   | 4_000
+  felix     | "Felix Novak"    | "Engineer"         | 500
+  grace     | "Grace Kim"      | "Controller"       | 15_000
+}
+
+table manager_of(staff: Staff) -> Staff? {
+  :helena            => none
+  :ingrid or :marcus => :helena
+  :priya or :wen     => :marcus
+  :tomas or :sam     => :priya
+  :jonas or :amara   => :sam
+  :noor or :felix    => :wen
+  :grace             => :ingrid
+}
+
+pub const requester: Id = Int(Staff.sam)
+pub const amount: Amount = 2_400
+
+pub fn company(today: Date) -> Org {
+  people = Staff.all.map(staff => Person {
+    id: Int(staff),
+    name: staff.full_name,
+    title: staff.title,
+    manager: manager_of(staff).map(manager => Int(manager)),
+    limit: staff.limit,
+    absences: absences_of(staff, today),
+    handoffs: handoffs_of(staff, today),
+    dotted_lines: dotted_lines_of(staff),
+  })
+
+  Org.of(people) catch _ { panic("the sample has no problems") }
+}
+
+fn absences_of(staff: Staff, today: Date) -> List<Absence> {
+  match staff {
+    :helena => [away(today, 16, 20, :travel)]
+    :marcus => [away(today, 14, 18, :travel)]
+    :priya => [away(today, -2, 12, :vacation), away(today, 16, 19, :travel)]
+    :wen => [away(today, 8, 10, :travel)]
+    :tomas => [away(today, -1, 2, :training)]
+    :noor => [away(today, 3, 6, :leave)]
+    else => []
+  }
+}
+
+fn handoffs_of(staff: Staff, today: Date) -> List<Handoff> {
+  match staff {
+    :helena => [Handoff { ..hand_to(:ingrid, today, 19, 20), cap: 30_000 }]
+    :marcus => [hand_to(:wen, today, 14, 15)]
+    :priya => [
+      hand_to(:tomas, today, -2, 4),
+      hand_to(:sam, today, 5, 7),
+      hand_to(:wen, today, 8, 12),
+    ]
+    :wen => [hand_to(:priya, today, 8, 10)]
+    :tomas => [hand_to(:wen, today, -1, 2)]
+    :noor => [hand_to(:felix, today, 3, 6)]
+    else => []
+  }
+}
+
+fn dotted_lines_of(staff: Staff) -> List<DottedLine> {
+  match staff {
+    :sam | :felix => [DottedLine { project: "Lighthouse", lead: Int(Staff.noor) }]
+    :tomas => [DottedLine { project: "Annual report", lead: Int(Staff.grace) }]
+    else => []
+  }
+}
+
+// Requests that each show one of the rules at work.
+pub table Story | label: Str               | days_ahead: Int | sum: Amount | project: Str? {
+  deputy        | "The deputy is away too" | 0               | amount      | none
+  own           | "Sam is the stand-in"    | 6               | amount      | none
+  circle        | "Stand-ins in a circle"  | 9               | amount      | none
+  limit         | "A borrowed limit"       | 11              | 7_500       | none
+  dotted        | "A dotted line"          | 0               | amount      | "Lighthouse"
+  gap           | "Nobody's in"            | 17              | amount      | none
+}
+
+pub fn Story.request(self, today: Date) -> Request {
+  Request { requester, amount: @sum, day: after(today, @days_ahead), project: @project }
+}
+
+fn away(today: Date, first: Int, last: Int, reason: Reason) -> Absence {
+  Absence { days: span(today, first, last), reason }
+}
+
+fn hand_to(stand_in: Staff, today: Date, first: Int, last: Int) -> Handoff {
+  Handoff { stand_in: Int(stand_in), days: span(today, first, last) }
+}
+
+fn span(today: Date, first: Int, last: Int) -> Span {
+  Span { first: after(today, first), last: after(today, last) }
+}
+
+fn after(today: Date, days: Int) -> Date {
+  today.plus_days(days) else panic("today is far from the year 9999")
+}
