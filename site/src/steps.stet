@@ -1,0 +1,140 @@
+// Tells a trail in words, with a step for each desk that the request reached.
+import time { Date }
+import ./attempts { Attempt, Ending, Request }
+import ./org { Org }
+import ./people { Id, Limit, Person }
+import ./routing { Trail, project_lead }
+import ./wording { dates, dollars, short_date }
+
+pub table Outcome | label: Str       | tone: Literal {
+  away            | "Away"           | "warning"
+  circle          | "In a circle"    | "danger"
+  own_request     | "Own request"    | "danger"
+  over_limit      | "Over the limit" | "danger"
+  signs           | "Can sign"       | "success"
+}
+
+table outcome_of(ending: Ending) -> Outcome {
+  :uncovered   => :away
+  :circle      => :circle
+  :own_request => :own_request
+  :over_limit  => :over_limit
+  :signs       => :signs
+}
+
+// `approver` is whose authority this is, and `depth` is how many handoffs away from them.
+pub data Step {
+  key number: Int,
+  person: Person,
+  approver: Id,
+  depth: Int,
+  role: Text,
+  limit: Limit,
+  outcome: Outcome,
+  reason: Text,
+  onward: Text?,
+}
+
+pub fn steps_of(org: Org, request: Request, trail: Trail) -> List<Step> {
+  var steps = List<Step>()
+  for turn, attempt in trail.attempts {
+    for depth, stop in attempt.stops {
+      is_last = depth == attempt.stops.size - 1
+      steps.push(Step {
+        number: steps.size + 1,
+        person: stop.person,
+        approver: attempt.approver().id,
+        depth,
+        role: role_of(org, request, attempt, depth),
+        limit: stop.limit,
+        outcome: if is_last { outcome_of(attempt.ending) } else { :away },
+        reason: if is_last {
+          why_it_ends(org, request, attempt)
+        } else {
+          why_away(org, stop.person, request.day)
+        },
+        onward: if is_last { onward_from(trail, turn) } else { none },
+      })
+    }
+  }
+
+  steps
+}
+
+fn role_of(org: Org, request: Request, attempt: Attempt, depth: Int) -> Text {
+  if depth > 0 {
+    return "Stands in for {attempt.stops[depth - 1].person.name}"
+  }
+
+  approver = attempt.approver().id
+  if request.project is some(project) and project_lead(org, request) == approver {
+    return "Leads {project}, by a dotted line"
+  }
+
+  below = org.managers_of(request.requester).first_where(id => org.person(id).manager == approver)
+  "Manages {org.person(below else request.requester).name}"
+}
+
+fn why_it_ends(org: Org, request: Request, attempt: Attempt) -> Text {
+  stop = attempt.last()
+  match attempt.ending {
+    :signs => "Is in, and may sign up to {dollars(stop.limit)}.{source_of_limit(attempt)}"
+    :over_limit => "Is in, but may sign only up to {dollars(stop.limit)}.{source_of_limit(attempt)}"
+    :own_request => "Nobody approves their own request, even as a stand-in."
+    :uncovered => why_away(org, stop.person, request.day)
+    :circle =>
+      "{why_away(org, stop.person, request.day)} That leads back to a desk it has already left."
+  }
+}
+
+// This is blank if the limit is the person's own.
+fn source_of_limit(attempt: Attempt) -> Text {
+  last = attempt.last()
+  if last.limit == last.person.limit { return "" }
+  depth =
+    attempt.stops.find_where(stop => stop.limit == last.limit) else panic("the last one has it")
+  holder = attempt.stops[depth].person
+  if holder.limit == last.limit {
+    " That’s {holder.name}’s limit, and a handoff never raises it."
+  } else {
+    " That’s the cap on {attempt.stops[depth - 1].person.name}’s handoff."
+  }
+}
+
+fn why_away(org: Org, person: Person, day: Date) -> Text {
+  absence =
+    person.absence_on(day) else panic("a request moves to a stand-in only from someone who's away")
+  away = "Is {absence.reason.phrase} {dates(absence.days, day)}"
+  handoff = person.handoff_on(day)
+    else return "{away}, with no stand-in that day.{missed_handoff(org, person, day)}"
+
+  cap = handoff.cap.map(sum => ", capped at {dollars(sum)}") else ""
+  "{away}, and hands off to {org.person(handoff.stand_in).name} for {dates(handoff.days, day)}{cap}."
+}
+
+// Mentions the nearest handoff that covers another part of the same absence, if there is one.
+fn missed_handoff(org: Org, person: Person, day: Date) -> Text {
+  absence = person.absence_on(day) else return ""
+  nearest = person.handoffs
+      .filter(handoff => handoff.days.overlaps(absence.days))
+      .min_by(
+        handoff => max(
+          time.days_between(day, handoff.days.first),
+          time.days_between(handoff.days.last, day),
+        )
+      )
+    else return ""
+
+  subject = " The handoff to {org.person(nearest.stand_in).name}"
+  if nearest.days.last < day {
+    "{subject} ended on {short_date(nearest.days.last, day)}."
+  } else {
+    "{subject} doesn’t start until {short_date(nearest.days.first, day)}."
+  }
+}
+
+fn onward_from(trail: Trail, turn: Int) -> Text? {
+  if trail.attempts[turn].ending == :signs { return none }
+  next = trail.attempts.get(turn + 1) else return "There’s nobody else to ask"
+  "On to the next manager, {next.approver().name}"
+}

@@ -1,0 +1,59 @@
+import messages
+import ./helpers { march }
+import ./routing { route }
+import ./sample { Story }
+
+with Intl = messages.English {}
+
+fn story(which: Story) -> Request { which.request(march(1)) }
+
+fn told(request: Request) -> List<Step> {
+  org = sample.company(march(1))
+  steps_of(org, request, route(org, request))
+}
+
+test "each handoff is told with its dates, and the limit with its source" {
+  steps = told(story(:deputy))
+  expect steps.map(step => step.role)
+    == ["Manages Sam Okafor", "Stands in for Priya Raman", "Stands in for Tomás Reyes"]
+  expect steps.map(step => step.reason) == [
+    "Is on vacation Feb 27 – Mar 13, and hands off to Tomás Reyes for Feb 27 – Mar 5.",
+    "Is in training Feb 28 – Mar 3, and hands off to Wen Zhao for Feb 28 – Mar 3.",
+    "Is in, and may sign up to $3,000. That’s Tomás Reyes’s limit, and a handoff never raises it.",
+  ]
+  expect steps.all(step => step.onward is none)
+}
+
+test "a circle is named, and so is the manager who gets the request" {
+  steps = told(story(:circle))
+  expect steps.map(step => step.outcome) == [:away, :circle, :signs]
+  expect steps[1].reason.ends_with(
+    "Priya Raman for Mar 9 – Mar 11. That leads back to a desk it has already left."
+  )
+  expect steps[1].onward == "On to the next manager, Marcus Bell"
+  expect (steps[2].role, steps[2].reason)
+    == ("Manages Priya Raman", "Is in, and may sign up to $25,000.")
+}
+
+test "a handoff that just misses the day is mentioned, unless it's for another absence" {
+  steps = told(story(:gap))
+  expect steps.map(step => step.reason) == [
+    "Is traveling Mar 17 – Mar 20, with no stand-in that day.",
+    "Is traveling Mar 15 – Mar 19, with no stand-in that day. The handoff to Wen Zhao ended on Mar 16.",
+    "Is traveling Mar 17 – Mar 21, with no stand-in that day. The handoff to Ingrid Solberg doesn’t start until Mar 20.",
+  ]
+  expect steps[2].onward == "There’s nobody else to ask"
+}
+
+test "a cap is put down to whoever set it" {
+  steps = told(Request { requester: sample.requester, amount: 30_000.50, day: march(20) })
+  expect steps[2].reason.ends_with("for Mar 20 – Mar 21, capped at $30,000.")
+  expect steps[3].reason
+    == "Is in, but may sign only up to $30,000. That’s the cap on Helena Voss’s handoff."
+}
+
+test "cents and years are written only where they matter" {
+  expect dollars(1_200) == "$1,200" and dollars(1_200.5) == "$1,200.50"
+  next_year = Date { year: 2028, month: 1, day: 2 }
+  expect short_date(next_year, march(1)) == "Jan 2, 2028"
+}

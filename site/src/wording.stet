@@ -1,0 +1,18 @@
+// How sums and dates are written.
+import locale
+import time { Date }
+import ./people { Dollars, Span }
+
+pub fn dollars(sum: Dollars) -> Text {
+  locale.money(sum, "USD", decimals: if sum.units % 100 == 0 { 0 } else { 2 })
+}
+
+// The year is left out if it's the one that the reader is looking at.
+pub fn short_date(day: Date, seen_from: Date) -> Text {
+  locale.date(day, if day.year == seen_from.year { :month_and_day } else { :medium })
+}
+
+pub fn dates(span: Span, seen_from: Date) -> Text {
+  first = short_date(span.first, seen_from)
+  if span.first == span.last { first } else { "{first} – {short_date(span.last, seen_from)}" }
+}
