@@ -1,9 +1,12 @@
 // An organization, and the ways to change it.
+import json { Json }
 import ./people { Absence, DottedLine, Handoff, Id, Limit, Person }
 import ./problems { Problem, problem_with }
 
 pub type Org { pub readonly people: List<Person> }
   claim problem_with(@people) is none
+
+pub Org is Json
 
 pub fn Org.of(take people: List<Person>) -> Org {
   if problem_with(people) is some(problem) { fail problem }

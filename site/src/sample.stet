@@ -90,7 +90,7 @@ pub table Story | label: Str               | days_ahead: Int | sum: Amount | pro
   circle        | "Stand-ins in a circle"  | 9               | amount      | none
   limit         | "A borrowed limit"       | 11              | 7_500       | none
   dotted        | "A dotted line"          | 0               | amount      | "Lighthouse"
-  gap           | "Nobody's in"            | 17              | amount      | none
+  gap           | "Nobody’s in"            | 17              | amount      | none
 }
 
 pub fn Story.request(self, today: Date) -> Request {

@@ -1,0 +1,75 @@
+// Who signs, and the trail that leads to them.
+import icons { Icon }
+import locale
+import ./asking
+import ./attempts { Attempt }
+import ./steps { Step }
+import ./wording { dollars }
+
+pub view Slip() {
+  <section class="slip" aria-label="Who signs" aria-live="polite">
+    if asking.request is some(request) {
+      <header>
+        <p class="sum">{dollars(request.amount)}</p>
+        <p class="for">"for {asking.requester.name}"</p>
+        <p class="on">{locale.date(request.day, :full)}</p>
+      </header>
+      if asking.trail.signing() is some(attempt) {
+        <Signature attempt={attempt}/>
+      } else {
+        <NoSignature/>
+      }
+    } else {
+      <p class="muted">
+        "Enter a date and an amount above zero, such as 250 or 1200.50, to see who signs."
+      </p>
+    }
+  </section>
+}
+
+view Signature(attempt: Attempt) {
+  live signer = attempt.last().person
+  live standing = if attempt.stops.size > 1 {
+    "On behalf of {attempt.approver().name}"
+  } else {
+    "In their own right"
+  }
+
+  <p class="stamp success">"Can sign"</p>
+  <h2 class="signature"><span key={@signer.id}>{@signer.name}</span></h2>
+  <p class="standing">"{@standing}, up to {dollars(attempt.last().limit)}"</p>
+}
+
+view NoSignature() {
+  <p class="stamp danger">"Stuck"</p>
+  <h2 class="signature unsigned">"Nobody can sign"</h2>
+}
+
+pub view TrailList() {
+  if asking.told.is_empty() { return }
+  <section class="trail">
+    <h2>"The trail"</h2>
+    <ol>
+      for step in asking.told { <TrailStep step={step}/> }
+    </ol>
+  </section>
+}
+
+view TrailStep(step: Step) {
+  <li>
+    <span class="step-number" class.signs={step.outcome == :signs} aria-hidden="true">
+      {step.number}
+    </span>
+    <div>
+      <header>
+        <b class="who">{step.person.name}</b>
+        <span class="badge {step.outcome.tone}">{step.outcome.label}</span>
+      </header>
+      <p class="role">{step.role}</p>
+      <p class="reason">{step.reason}</p>
+      if step.onward is some(onward) {
+        <p class="onward"><Icon name={icons.corner_right_up}/>{onward}</p>
+      }
+    </div>
+  </li>
+}

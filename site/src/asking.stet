@@ -1,0 +1,82 @@
+// The request that's being asked about, and the fields that it's typed into.
+import time { Date }
+import ./attempts { Amount, Request }
+import ./company
+import ./people { Id }
+import ./person_picker { PersonPicker }
+import ./routing { Trail, route }
+import ./sample { Story }
+import ./steps { Step, steps_of }
+
+var chosen_requester = sample.requester
+var chosen_project: Text? = none
+var typed_amount: Amount? = sample.amount
+var typed_day: Date? = company.today
+
+// An edit to the chart can take away the chosen person or project.
+pub live requester = company.org.find(@chosen_requester) else company.org.people[0]
+live project = @requester.dotted_lines.first_where(line => line.project == @chosen_project)?.project
+
+// The chart needs a day to show, even while the date is blank.
+pub live day = @typed_day else company.today
+
+pub live request = complete(@requester.id, @typed_amount, @typed_day, @project)
+pub live trail = @request.map(it => route(company.org, it)) else Trail { attempts: [] }
+pub live told = @request.map(it => steps_of(company.org, it, @trail)) else List<Step>()
+
+fn complete(id: Id, amount: Amount?, date: Date?, purpose: Text?) -> Request? {
+  Request { requester: id, amount: try amount, day: try date, project: purpose }
+}
+
+pub fn ask_as(id: Id) {
+  if id != @requester.id { @chosen_project = none }
+  @chosen_requester = id
+}
+
+fn fill_in(wanted: Request) {
+  ask_as(wanted.requester)
+  @typed_amount = wanted.amount
+  @typed_day = wanted.day
+  @chosen_project = wanted.project
+}
+
+pub view RequestForm() {
+  <section class="request" aria-label="The request">
+    <div class="fields">
+      <label>
+        "Who’s asking"
+        <PersonPicker label="Who’s asking" chosen={@requester.name} on.pick={ask_as(value)}/>
+      </label>
+      <label>
+        "Amount"
+        <span class="input">
+          <span aria-hidden="true">"$"</span>
+          <input aria-label="Amount" inputmode="decimal" value={edit @typed_amount}/>
+        </span>
+      </label>
+      <label>"Date" <input type="date" value={edit @typed_day}/></label>
+      <label>
+        "Charged to"
+        <select value={@project else ""} on.change={@chosen_project = value}>
+          <option value="">"Their own team"</option>
+          for line in @requester.dotted_lines key line.project {
+            <option value={line.project}>{line.project}</option>
+          }
+        </select>
+      </label>
+    </div>
+    if company.is_sample { <Stories/> }
+  </section>
+}
+
+view Stories() {
+  <div class="stories" role="group" aria-label="Examples">
+    <span>"Try a case"</span>
+    for story in Story.all {
+      wanted = story.request(company.today)
+      <button class="small" aria-pressed={@request == wanted} on.click={fill_in(wanted)}>
+        {story.label}
+      </button>
+    }
+  </div>
+}
