@@ -56,7 +56,7 @@ pub fn ask(org: Org, request: Request, approver: Id) -> Attempt {
 }
 
 // A stand-in gets the lowest of the limit so far, the handoff's cap and their own limit.
-fn handed_on(limit: Limit, handoff: Handoff, stand_in: Person) -> Limit {
+pub fn handed_on(limit: Limit, handoff: Handoff, stand_in: Person) -> Limit {
   min(min(limit, stand_in.limit), handoff.cap else limit)
 }
 

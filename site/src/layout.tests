@@ -1,0 +1,61 @@
+import ./helpers { march, mia, small_org }
+import ./org { Details }
+import ./sample
+
+fn sample_chart(id: Id, day: Int) -> Chart {
+  org = sample.company(march(1))
+  chart_around(org, org.person(id), march(day))
+}
+
+fn places(chart: Chart) -> List<Text> {
+  chart.cards.map(card => "{card.person.name} {card.x},{card.y}")
+}
+
+fn ties(chart: Chart, line: Line) -> List<Text> {
+  chart.links
+    .filter(link => link.line == line)
+    .map(link => "{chart.cards[link.from].person.name} > {chart.cards[link.to].person.name}")
+}
+
+fn expect_no_overlap(chart: Chart) {
+  for at, card in chart.cards {
+    expect chart.cards[..at].all(
+      other => (card.x - other.x).abs() > card_width or (card.y - other.y).abs() > card_height
+    )
+  }
+}
+
+test "managers are above, reports below, leads to the left and stand-ins beside their owners" {
+  expect places(sample_chart(sample.requester, 1)) == [
+    "Sam Okafor 0,0", "Priya Raman 0,-100", "Marcus Bell 0,-200", "Helena Voss 0,-300",
+    "Jonas Berg -112,100", "Amara Diallo 112,100", "Noor Haddad -224,0",
+    "Tomás Reyes 224,-100", "Wen Zhao 448,-100", "Wen Zhao 224,-200", "Ingrid Solberg 224,-300",
+    "Felix Novak -448,0",
+  ]
+}
+
+test "only the handoffs of the day are drawn as handoffs" {
+  chart = sample_chart(sample.requester, 10)
+  expect ties(chart, :handoff) == ["Priya Raman > Wen Zhao"]
+  expect ties(chart, :circle) == ["Wen Zhao > Priya Raman"]
+  expect ties(chart, :reserve) == ["Marcus Bell > Wen Zhao", "Helena Voss > Ingrid Solberg"]
+  expect ties(chart, :dotted) == ["Sam Okafor > Noor Haddad"]
+}
+
+test "no two cards overlap, around anyone on any day" {
+  for id in 0..12 {
+    for day in 1..=22 { expect_no_overlap(sample_chart(id, day)) }
+  }
+}
+
+test "a large team wraps into rows" {
+  var org = small_org()
+  for _ in 0..6 {
+    org.apply(org.unused_id(), :hire(Details { name: "New", title: "", manager: mia, limit: 0 }))
+  }
+
+  chart = chart_around(org, org.person(mia), march(1))
+  expect_no_overlap(chart)
+  expect chart.cards.count(card => card.part == :report) == 9
+  expect places(chart).last() == "New 0,300"
+}
