@@ -5,12 +5,17 @@
 
 :root {
   --font-heading: "Iowan Old Style", "Palatino Linotype", Palatino, Georgia, "Liberation Serif", serif;
-  --paper: light-dark(#f6f2e9, #171614);
+  --paper: #f6f2e9;
   --pen: var(--primary-text);
   --lift: 0 1px 2px #0000000f, 0 4px 14px -8px #00000030;
 }
 
-body { background: var(--paper) }
+@media (prefers-color-scheme: dark) {
+  :root { --paper: #12110f }
+}
+
+html, body { background: var(--paper) }
+h2 { font-family: var(--font-heading) }
 
 .panel {
   min-width: 0;

@@ -7,7 +7,7 @@ p, h2, ol { margin: 0 }
   padding: 1.25rem 1.5rem;
   border-top: 0.3rem solid var(--pen);
   border-radius: 0.2rem;
-  background: light-dark(#fffefb, var(--popover));
+  background: var(--popover);
   box-shadow: var(--lift), 0 0 0 1px var(--border);
   overflow-wrap: anywhere;
 }

@@ -62,7 +62,9 @@ view TrailStep(step: Step) {
     </span>
     <div>
       <header>
-        <b class="who">{step.person.name}</b>
+        <button class="link who" on.click={asking.center_on(step.person.id)}>
+          {step.person.name}
+        </button>
         <span class="badge {step.outcome.tone}">{step.outcome.label}</span>
       </header>
       <p class="role">{step.role}</p>

@@ -1,6 +1,7 @@
 import icons { Icon }
 import ./answer { Slip, TrailList }
 import ./asking { RequestForm }
+import ./chart { OrgChart }
 
 view Page() {
   <div class="page">
@@ -8,7 +9,7 @@ view Page() {
       <h1><Icon name={icons.signature}/>"Who signs for this?"</h1>
     </header>
     <main class="desk">
-      <div class="workings"><RequestForm/></div>
+      <div class="workings"><RequestForm/><OrgChart/></div>
       <div class="answer"><Slip/><TrailList/></div>
     </main>
   </div>

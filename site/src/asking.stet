@@ -1,4 +1,5 @@
-// The request that's being asked about, and the fields that it's typed into.
+// The request that's being asked about, the fields that it's typed into, and whom the chart is
+// centered on.
 import time { Date }
 import ./attempts { Amount, Request }
 import ./company
@@ -9,13 +10,17 @@ import ./sample { Story }
 import ./steps { Step, steps_of }
 
 var chosen_requester = sample.requester
+var chosen_center = sample.requester
 var chosen_project: Text? = none
 var typed_amount: Amount? = sample.amount
 var typed_day: Date? = company.today
 
 // An edit to the chart can take away the chosen person or project.
 pub live requester = company.org.find(@chosen_requester) else company.org.people[0]
-live project = @requester.dotted_lines.first_where(line => line.project == @chosen_project)?.project
+pub live center = company.org.find(@chosen_center) else @requester
+
+pub live project =
+  @requester.dotted_lines.first_where(line => line.project == @chosen_project)?.project
 
 // The chart needs a day to show, even while the date is blank.
 pub live day = @typed_day else company.today
@@ -31,7 +36,10 @@ fn complete(id: Id, amount: Amount?, date: Date?, purpose: Text?) -> Request? {
 pub fn ask_as(id: Id) {
   if id != @requester.id { @chosen_project = none }
   @chosen_requester = id
+  @chosen_center = id
 }
+
+pub fn center_on(id: Id) { @chosen_center = id }
 
 fn fill_in(wanted: Request) {
   ask_as(wanted.requester)

@@ -139,7 +139,7 @@ fn Chart.add_stand_ins(edit self, org: Org, at: Size, day: Date, stride: Int) {
     @links.push(Link { from: placed[placed.size - 1], to: placed[depth], line: :circle })
   }
 
-  if placed.size == 1 { @add_reserve(org, at, day, stride) }
+  if placed.size == 1 and owner.part is not :lead(_) { @add_reserve(org, at, day, stride) }
 }
 
 fn Chart.add_reserve(edit self, org: Org, at: Size, day: Date, stride: Int) {

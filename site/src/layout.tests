@@ -30,7 +30,6 @@ test "managers are above, reports below, leads to the left and stand-ins beside 
     "Sam Okafor 0,0", "Priya Raman 0,-100", "Marcus Bell 0,-200", "Helena Voss 0,-300",
     "Jonas Berg -112,100", "Amara Diallo 112,100", "Noor Haddad -224,0",
     "Tomás Reyes 224,-100", "Wen Zhao 448,-100", "Wen Zhao 224,-200", "Ingrid Solberg 224,-300",
-    "Felix Novak -448,0",
   ]
 }
 

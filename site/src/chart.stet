@@ -1,0 +1,167 @@
+import icons { Icon }
+import extra/zoomable { Zoom, Zoomable }
+import ./asking
+import ./company
+import ./drawing { Frame, Journey, frame_of, path_of, step_at }
+import ./layout { Card, Chart, Part, card_height, card_width, chart_around }
+import ./person_picker { Nameplate, PersonPicker }
+import ./screen
+import ./wording { dates, dollars, short_date }
+
+live shown = chart_around(company.org, asking.center, asking.day)
+live frame = frame_of(@shown)
+
+live journey = Journey {
+  steps: asking.told,
+  line: [asking.requester.id] + company.org.managers_of(asking.requester.id),
+  project: asking.project,
+}
+
+pub view OrgChart() {
+  var zoom = Zoom()
+
+  // The whole chart would be too small to read on a phone, so there it starts close to its center.
+  task aim {
+    restart on asking.center.id, screen.is_narrow
+
+    @zoom = if screen.is_narrow { close_up(@frame, screen.width) } else { Zoom() }
+  }
+
+  <section class="panel chart">
+    <header>
+      <h2>"Around {asking.center.name} on {short_date(asking.day, company.today)}"</h2>
+      if asking.center.id != asking.requester.id {
+        <button class="ghost" on.click={asking.center_on(asking.requester.id)}>
+          <Icon name={icons.locate_fixed}/>"Back to {asking.requester.name}"
+        </button>
+      }
+      <div class="search">
+        <PersonPicker label="Find someone" on.pick={asking.center_on(value)}/>
+      </div>
+    </header>
+    <div class="canvas" class.narrow={screen.is_narrow}>
+      <Zoomable label="Organization chart" fills={screen.is_narrow} zoom={edit @zoom}>
+        // One em is ten of the layout's units, so the cards' text scales with the chart.
+        <div class="stage" style.font-size="{percent(10)}cqw">
+          <Lines/>
+          for at, card in @shown.cards key card_key(@shown, at) { <PersonCard card={card}/> }
+        </div>
+      </Zoomable>
+    </div>
+    <Legend/>
+  </section>
+}
+
+// This aims between the manager and the manager's stand-in, where a request usually goes first.
+fn close_up(whole: Frame, pixels: Int) -> Zoom {
+  (width, height) = (F64(whole.width), F64(whole.height))
+  Zoom(
+    scale: 0.9 * width / F64(pixels),
+    x: F64(110 - whole.left) / width,
+    y: F64(-100 - whole.top) / height,
+  )
+}
+
+// A person's card keeps its key when the center changes, so it glides to its new place.
+fn card_key(chart: Chart, at: Int) -> Text {
+  id = chart.cards[at].person.id
+  "{id}.{chart.cards[..at].count(card => card.person.id == id)}"
+}
+
+view Lines() {
+  <svg
+    class="lines"
+    viewBox="{@frame.left} {@frame.top} {@frame.width} {@frame.height}"
+    aria-hidden="true"
+  >
+    <Arrowhead id="arrow"/>
+    <Arrowhead id="arrow-taken"/>
+    <Arrowhead id="arrow-circle"/>
+    for link in @shown.links key "{asking.center.id} {link.line.name} {path_of(@shown, link)}" {
+      <path
+        class="link {link.line.name}"
+        class.taken={@journey.runs_along(@shown, link)}
+        d={path_of(@shown, link)}
+      />
+    }
+  </svg>
+}
+
+view Arrowhead(id: HtmlName) {
+  <marker
+    id={id}
+    markerUnits="userSpaceOnUse"
+    markerWidth="10"
+    markerHeight="10"
+    refX="4"
+    refY="5"
+    orient="auto"
+  >
+    <path d="M0 0 L10 5 L0 10 Z"/>
+  </marker>
+}
+
+view PersonCard(card: Card) {
+  live step = step_at(card, asking.told)
+  live is_away = card.person.is_away(asking.day)
+
+  <button
+    class="plain person"
+    class.away={@is_away}
+    class.reserve={card.part is :reserve(_)}
+    class.reached={@step is not none}
+    class.signer={@step?.outcome == :signs}
+    aria-current={card.part == :center}
+    style.left="{percent(card.x - card_width / 2 - @frame.left)}cqw"
+    style.top="{percent(card.y - card_height / 2 - @frame.top)}cqw"
+    style.width="{percent(card_width)}cqw"
+    style.height="{percent(card_height)}cqw"
+    on.click={asking.center_on(card.person.id)}
+  >
+    if @step is some(step) {
+      <span class="step-number" class.signs={step.outcome == :signs}>{step.number}</span>
+    }
+    <Nameplate person={card.person}/>
+    <span class="terms">
+      <span class="part">{caption(card.part)}</span><span class="limit">{dollars(card.limit)}</span>
+    </span>
+    <span class="tags">
+      if card.person.id == asking.requester.id { <span class="badge primary">"Asking"</span> }
+      if @is_away { <span class="badge warning">"Away"</span> }
+      if @step?.outcome == :signs { <span class="badge success">"Signs"</span> }
+    </span>
+  </button>
+}
+
+fn percent(units: Int) -> F64 { 100.0 * F64(units) / F64(@frame.width) }
+
+fn caption(part: Part) -> Text {
+  match part {
+    :center => "Signs up to"
+    :manager => "Manager"
+    :report => "Report"
+    :lead(project) => "Leads {project}"
+    :member(project) => "On {project}"
+    :covered(days) | :stand_in(days) | :reserve(days) => dates(days, asking.day)
+  }
+}
+
+view Legend() {
+  <ul class="legend">
+    <Swatch line="reporting" label="Reports to"/>
+    <Swatch line="dotted" label="Project lead"/>
+    <Swatch line="handoff" label="Stand-in"/>
+    <Swatch line="reserve" label="Next stand-in"/>
+    <Swatch line="taken" label="This request"/>
+    <li class="hint">"Choose a card to center on it."</li>
+  </ul>
+}
+
+view Swatch(line: Literal, label: Str) {
+  <li>
+    <svg viewBox="0 0 28 10" width="28" aria-hidden="true">
+      <path class="link {line}" d="M1 5 H22"/>
+    </svg>
+    {label}
+  </li>
+}
