@@ -1,10 +1,14 @@
 // Who signs, and the trail that leads to them.
 import icons { Icon }
 import locale
+import time
 import ./asking
-import ./attempts { Attempt }
+import ./attempts { Attempt, Request }
+import ./company
+import ./coverage { next_chance }
+import ./routing { approvers }
 import ./steps { Step }
-import ./wording { dollars }
+import ./wording { dollars, short_date }
 
 pub view Slip() {
   <section class="slip" aria-label="Who signs" aria-live="polite">
@@ -17,7 +21,7 @@ pub view Slip() {
       if asking.trail.signing() is some(attempt) {
         <Signature attempt={attempt}/>
       } else {
-        <NoSignature/>
+        <NoSignature request={request}/>
       }
     } else {
       <p class="muted">
@@ -40,9 +44,25 @@ view Signature(attempt: Attempt) {
   <p class="standing">"{@standing}, up to {dollars(attempt.last().limit)}"</p>
 }
 
-view NoSignature() {
+view NoSignature(request: Request) {
+  live highest = approvers(company.org, request).map(id => company.org.person(id).limit).max()
+
   <p class="stamp danger">"Stuck"</p>
   <h2 class="signature unsigned">"Nobody can sign"</h2>
+  if next_chance(company.org, request) is some(day) {
+    <p class="standing">
+      "It has to wait {time.days_between(request.day, day).with_noun("day", "days")}."
+    </p>
+    <button on.click={asking.pick_day(day)}>"Go to {short_date(day, request.day)}"</button>
+  } else if @highest is some(limit) {
+    <p class="standing">
+      "Waiting won’t help. The highest limit among the approvers is {dollars(limit)}."
+    </p>
+  } else {
+    <p class="standing">
+      "{asking.requester.name} has no manager, and nobody approves their own request."
+    </p>
+  }
 }
 
 pub view TrailList() {
@@ -70,7 +90,12 @@ view TrailStep(step: Step) {
       <p class="role">{step.role}</p>
       <p class="reason">{step.reason}</p>
       if step.onward is some(onward) {
-        <p class="onward"><Icon name={icons.corner_right_up}/>{onward}</p>
+        <p class="onward">
+          <Icon
+            name={if step.number < asking.told.size { icons.corner_right_up } else { icons.ban }}
+          />
+          {onward}
+        </p>
       }
     </div>
   </li>

@@ -1,6 +1,8 @@
 import icons { Icon }
+import widgets/tooltips { Tooltips }
 import ./answer { Slip, TrailList }
 import ./asking { RequestForm }
+import ./calendar { Calendar }
 import ./chart { OrgChart }
 
 view Page() {
@@ -9,8 +11,9 @@ view Page() {
       <h1><Icon name={icons.signature}/>"Who signs for this?"</h1>
     </header>
     <main class="desk">
-      <div class="workings"><RequestForm/><OrgChart/></div>
+      <div class="workings"><RequestForm/><Calendar/><OrgChart/></div>
       <div class="answer"><Slip/><TrailList/></div>
     </main>
+    <Tooltips/>
   </div>
 }

@@ -39,6 +39,8 @@ pub fn ask_as(id: Id) {
   @chosen_center = id
 }
 
+pub fn pick_day(date: Date) { @typed_day = date }
+
 pub fn center_on(id: Id) { @chosen_center = id }
 
 fn fill_in(wanted: Request) {

@@ -43,7 +43,8 @@ pub view OrgChart() {
       <Zoomable label="Organization chart" fills={screen.is_narrow} zoom={edit @zoom}>
         // One em is ten of the layout's units, so the cards' text scales with the chart.
         <div class="stage" style.font-size="{percent(10)}cqw">
-          <Lines/>
+          // New lines fade in while the cards are moving.
+          <Lines key="{asking.center.id} {@frame.left} {@frame.top} {@frame.width}"/>
           for at, card in @shown.cards key card_key(@shown, at) { <PersonCard card={card}/> }
         </div>
       </Zoomable>
@@ -77,7 +78,7 @@ view Lines() {
     <Arrowhead id="arrow"/>
     <Arrowhead id="arrow-taken"/>
     <Arrowhead id="arrow-circle"/>
-    for link in @shown.links key "{asking.center.id} {link.line.name} {path_of(@shown, link)}" {
+    for link in @shown.links key "{link.line.name} {path_of(@shown, link)}" {
       <path
         class="link {link.line.name}"
         class.taken={@journey.runs_along(@shown, link)}

@@ -16,3 +16,17 @@ pub fn dates(span: Span, seen_from: Date) -> Text {
   first = short_date(span.first, seen_from)
   if span.first == span.last { first } else { "{first} – {short_date(span.last, seen_from)}" }
 }
+
+pub fn initials(name: Str) -> Text {
+  var letters = ""
+  for word in name.words() {
+    for letter in word.chars {
+      letters.push_char(letter)
+      break
+    }
+  }
+
+  letters
+}
+
+expect initials("Émile  van Dijk") == "ÉvD"

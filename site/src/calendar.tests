@@ -1,0 +1,78 @@
+import test_tabs { BrowserTab, css, open_tab }
+
+with test_tabs
+
+fn has_bar(tab: BrowserTab, kind: Str, label: Str) -> Bool {
+  tab.count(css(".bar-{kind}[aria-label='{label}']")) == 1
+}
+
+test "the strip names each day's signer, and the days that have none" {
+  tab = open_tab("/")
+  expected: List<Text> = [
+    "Wen Zhao, Mar 1 – Mar 3",
+    "Tomás Reyes, Mar 4 – Mar 5",
+    "Marcus Bell, Mar 6 – Mar 11",
+    "Wen Zhao, Mar 12 – Mar 13",
+    "Priya Raman, Mar 14 – Mar 16",
+    "Marcus Bell, Mar 20",
+    "Priya Raman, Mar 21 – Mar 28",
+  ]
+  expect tab.count(css(".bar-signer")) == expected.size
+  for label in expected { expect has_bar(tab, "signer", label) }
+  expect tab.is_visible("Nobody can sign Mar 17 – Mar 19")
+  expect tab.count(css(".day.stuck")) == 3
+}
+
+test "a gap's bar lies under its days" {
+  tab = open_tab("/")
+  bar = tab.bounding_box(css(".bar-gap"))
+  first = tab.bounding_box("Wednesday, March 17, 2027: nobody can sign")
+  last = tab.bounding_box("Friday, March 19, 2027: nobody can sign")
+  expect (bar.x - first.x).abs() < 1.0 and (bar.x + bar.width - last.x - last.width).abs() < 1.0
+}
+
+test "a larger amount widens the gap" {
+  tab = open_tab("/")
+  tab.type("Amount", "40000")
+  expect tab.is_visible("Nobody can sign Mar 17 – Mar 21")
+}
+
+test "a stuck request offers the next day that works" {
+  tab = open_tab("/")
+  tab.click("Wednesday, March 17, 2027: nobody can sign")
+  expect tab.texts(css(".signature")) == ["Nobody can sign"]
+  tab.click("Go to Mar 20")
+  expect tab.texts(css(".signature")) == ["Marcus Bell"]
+}
+
+test "a request that waiting won't help says why" {
+  tab = open_tab("/")
+  tab.type("Amount", "100000.01")
+  expect tab.is_visible("Waiting won’t help. The highest limit among the approvers is $100,000.")
+  tab.type("Who’s asking", "Helena")
+  tab.press("enter")
+  expect tab.is_visible("Helena Voss has no manager, and nobody approves their own request.")
+}
+
+test "the arrows move by a day, and the buttons by a page" {
+  tab = open_tab("/")
+  tab.press_in("Monday, March 1, 2027", "left")
+  expect tab.is_visible("Feb 1 – Feb 28") and tab.is_focused("Sunday, February 28, 2027")
+  tab.click("Today")
+  tab.click("Four weeks later")
+  expect tab.value("Date") == "2027-03-29" and tab.is_visible("Someone can sign every day")
+  tab.type("Date", "9999-12-31")
+  tab.click("Four weeks later")
+  expect tab.texts(css(".signature")) == ["Priya Raman"]
+}
+
+test "the lanes show who is away, and who covers for them" {
+  tab = open_tab("/")
+  tab.click("Who’s away")
+  expect tab.texts(css(".lane b"))
+    == ["Priya Raman", "Tomás Reyes", "Wen Zhao", "Marcus Bell", "Helena Voss"]
+  expect has_bar(tab, "covered", "Sam Okafor, Mar 6 – Mar 8")
+  expect has_bar(tab, "uncovered", "Nobody, Mar 17 – Mar 20")
+  tab.click("Four weeks later")
+  expect tab.texts(css(".lane")) == ["The request finds nobody away on these days."]
+}
