@@ -9,8 +9,10 @@ import ./routing { Trail, route }
 import ./sample { Story }
 import ./steps { Step, steps_of }
 
-var chosen_requester = sample.requester
-var chosen_center = sample.requester
+const requester_key = "requester"
+
+var chosen_requester = Storage.get(:local, requester_key)?.to_int() else sample.requester
+var chosen_center = @chosen_requester
 var chosen_project: Text? = none
 var typed_amount: Amount? = sample.amount
 var typed_day: Date? = company.today
@@ -37,6 +39,9 @@ pub fn ask_as(id: Id) {
   if id != @requester.id { @chosen_project = none }
   @chosen_requester = id
   @chosen_center = id
+
+  // If this can't be saved, the person just has to pick their name again next time.
+  _ = Storage.set(:local, requester_key, "{id}")
 }
 
 pub fn pick_day(date: Date) { @typed_day = date }

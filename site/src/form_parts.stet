@@ -1,0 +1,63 @@
+// What the editing dialogs have in common.
+import widgets/dialog { AlertDialog }
+import ./company
+import ./org { Change }
+import ./people { Id, Person }
+import ./person_picker { by_name }
+import ./problems { Problem }
+
+// What a form would do if it were saved now, or why it can't be.
+pub type Proposal = ready(List<Change>) | unready(Text)
+
+// A click outside doesn't close this, so a slip of the hand can't lose a half-filled form.
+pub view ChangeDialog(
+  heading: Str,
+  id: Id,
+  proposal: Proposal,
+  on.saved: Id,
+  on.close,
+  children: view(),
+) {
+  var complaint: Text? = none
+
+  fn save() {
+    match proposal {
+      :unready(why) => @complaint = why
+      :ready(changes) => {
+        company.apply(id, changes) catch Problem(problem) {
+          @complaint = problem.message
+          return
+        }
+
+        on.saved(id)
+        on.close()
+      }
+    }
+  }
+
+  <AlertDialog aria-label={heading} on.close={on.close()}>
+    <form on.submit={save()} on.input={@complaint = none}>
+      <h2>{heading}</h2>
+      children()
+      if @complaint is some(why) { <p class="alert danger" role="alert">{why}</p> }
+      <footer>
+        <button type="button" on.click={on.close()}>"Cancel"</button>
+        <button class="primary">"Save"</button>
+      </footer>
+    </form>
+  </AlertDialog>
+}
+
+pub view PersonSelect(label: Str, blank: Str, among: List<Person>, edit chosen: Id?) {
+  <label>
+    {label}
+    <select value={edit @chosen}>
+      <option value="">{blank}</option>
+      for person in by_name(among) {
+        <option value={person.id}>
+          {person.name} if not person.title.is_empty() { ", {person.title}" }
+        </option>
+      }
+    </select>
+  </label>
+}

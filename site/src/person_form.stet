@@ -1,0 +1,60 @@
+import unicode
+import ./asking
+import ./company
+import ./form_parts { ChangeDialog, PersonSelect, Proposal }
+import ./org { Details }
+import ./people { Id, Limit, Person }
+
+// Edits `existing`, or else adds someone. The form starts out with them reporting to `under`.
+pub view PersonForm(existing: Person?, under: Id?, on.close) {
+  var name = existing?.name else ""
+  var title = existing?.title else ""
+  var manager = under
+  var limit: Limit? = existing?.limit else 0
+
+  live id = existing?.id else company.org.unused_id()
+  live proposal = match @limit {
+    none => Proposal.unready("Enter a spending limit, which may be 0.")
+    some(most) => {
+      details = Details {
+        name: unicode.trim(@name),
+        title: unicode.trim(@title),
+        manager: @manager,
+        limit: most,
+      }
+
+      Proposal.ready([if existing is none { :hire(details) } else { :revise(details) }])
+    }
+  }
+
+  <ChangeDialog
+    heading={existing.map(person => "Edit {person.name}") else "Add a person"}
+    id={@id}
+    proposal={@proposal}
+    on.saved={asking.center_on(value)}
+    on.close={on.close()}
+  >
+    <label>"Name" <input autofocus autocomplete="off" value={edit @name}/></label>
+    <label>"Title" <input autocomplete="off" value={edit @title}/></label>
+    <PersonSelect
+      label="Manager"
+      blank="Nobody"
+      among={possible_managers(@id)}
+      chosen={edit @manager}
+    />
+    <label>
+      "Spending limit"
+      <span class="input">
+        <span aria-hidden="true">"$"</span>
+        <input aria-label="Spending limit" inputmode="decimal" value={edit @limit}/>
+      </span>
+      <small>"The most they may approve in one request, even as a stand-in."</small>
+    </label>
+  </ChangeDialog>
+}
+
+fn possible_managers(id: Id) -> List<Person> {
+  company.org.people.filter(
+    other => other.id != id and not company.org.managers_of(other.id).has(id)
+  )
+}

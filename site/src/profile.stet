@@ -1,0 +1,84 @@
+// The record of the person in the center of the chart, with the buttons that change it.
+import icons { Icon }
+import widgets/dialog
+import widgets/toasts
+import ./asking
+import ./company
+import ./people { Person }
+import ./person_form { PersonForm }
+import ./wording { dollars }
+
+type Opened = details | new_report
+
+pub view Profile(person: Person) {
+  var opened: Opened? = none
+
+  <section id="profile" class="panel profile" tabindex="-1">
+    <header>
+      <hgroup>
+        <h2>{person.name}</h2>
+        <p>
+          if person.limit > 0 {
+            "May approve up to {dollars(person.limit)}"
+          } else {
+            "Can’t approve spending"
+          }
+        </p>
+      </hgroup>
+      if person.id != asking.requester.id {
+        <button on.click={asking.ask_as(person.id)}>"Ask as this person"</button>
+      }
+      <button class="ghost" on.click={@opened = :details}><Icon name={icons.pencil}/>"Edit"</button>
+      <button class="ghost" on.click={@opened = :new_report}>
+        <Icon name={icons.user_plus}/>"Add a report"
+      </button>
+      <button class="ghost" disabled={company.org.people.size == 1} on.click={remove(person)}>
+        <Icon name={icons.trash_2}/>"Remove"
+      </button>
+    </header>
+    match @opened {
+      some(:details) => <PersonForm
+        key={person.id}
+        existing={person}
+        under={person.manager}
+        on.close={@opened = none}
+      />
+      some(:new_report) => <PersonForm
+        key={person.id}
+        existing={none}
+        under={person.id}
+        on.close={@opened = none}
+      />
+      none => {}
+    }
+  </section>
+}
+
+action remove(person: Person) {
+  skip if running
+
+  if not await dialog.confirm(
+    "Remove {person.name}?",
+    detail: what_follows(person),
+    accept: "Remove them",
+    is_destructive: true,
+  ) {
+    return
+  }
+
+  company.apply(person.id, [:remove]) catch problem {
+    return toasts.show(problem.message, kind: :error)
+  }
+
+  // If it was the requester who left, whoever is given their id later mustn't inherit the request.
+  asking.ask_as(asking.requester.id)
+  if person.manager is some(manager) { asking.center_on(manager) }
+}
+
+fn what_follows(person: Person) -> Text {
+  ties = "Any handoffs and dotted lines to them will end."
+  count = company.org.reports_of(person.id).size
+  if count == 0 { return ties }
+  fate = person.manager.map(id => "move to {company.org.person(id).name}") else "have no manager"
+  "Their {count.with_noun("report", "reports")} will {fate}. {ties}"
+}

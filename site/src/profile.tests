@@ -1,0 +1,98 @@
+import test_tabs { BrowserTab, css, open_tab }
+import ./page_helpers { center_on, signature }
+
+with test_tabs
+
+fn set_limit(tab: BrowserTab, name: Str, limit: Str) {
+  center_on(tab, name)
+  tab.click("Edit")
+  tab.type("Spending limit", limit)
+  tab.click("Save")
+}
+
+fn dismiss(tab: BrowserTab, name: Str) {
+  center_on(tab, name)
+  tab.click("Remove")
+  tab.click("Remove them")
+}
+
+test "an edit changes the answer, can be undone and redone, and outlasts a reload" {
+  tab = open_tab("/")
+  set_limit(tab, "Tomás", "2000")
+  expect signature(tab) == "Marcus Bell" and tab.is_visible("May approve up to $2,000")
+  tab.click("Undo")
+  expect signature(tab) == "Wen Zhao" and tab.is_disabled("Undo")
+  tab.click("Redo")
+  tab.reload()
+  expect signature(tab) == "Marcus Bell"
+}
+
+test "a new person needs a name, and can then make a request" {
+  tab = open_tab("/")
+  tab.click("Add a report")
+  tab.click("Save")
+  expect tab.is_visible("Everyone needs a name.")
+  tab.type("Name", " Ola Nord ")
+  tab.click("Save")
+  tab.click("Ask as this person")
+  expect tab.is_visible("for Ola Nord") and signature(tab) == "Sam Okafor"
+  tab.reload()
+  expect tab.is_visible("for Ola Nord")
+}
+
+test "someone can move to another manager, but not to one below them" {
+  tab = open_tab("/")
+  tab.click("Edit")
+  offered = tab.texts(css("dialog option")).join(" ")
+  expect offered.contains("Grace") and not offered.contains("Jonas") and not offered.contains("Sam")
+  tab.type("Manager", "Grace Kim, Controller")
+  tab.click("Save")
+  expect signature(tab) == "Grace Kim"
+}
+
+test "a canceled form leaves nothing behind" {
+  tab = open_tab("/")
+  tab.click("Edit")
+  tab.type("Name", "Samuel")
+  tab.press("escape")
+  tab.click("Edit")
+  expect tab.value("Name") == "Sam Okafor"
+  tab.click("Save")
+  expect tab.is_disabled("Undo")
+}
+
+test "removing a manager moves her reports up" {
+  tab = open_tab("/")
+  center_on(tab, "Priya")
+  tab.click("Remove")
+  expect tab.has_text(css("dialog"), "Their 2 reports will move to Marcus Bell.")
+  tab.click("Remove them")
+  expect tab.texts(css(".trail .who")) == ["Marcus Bell"]
+}
+
+test "two tabs keep each other's edits, even with a form open" {
+  (left, right) = (open_tab("/"), open_tab("/"))
+  left.click("Add a report")
+  left.type("Name", "Ola")
+  right.click("Add a report")
+  right.type("Name", "Kai")
+  right.click("Save")
+  left.click("Save")
+  right.click("Back to Sam Okafor")
+  names = right.texts(css(".person b"))
+  expect names.has("Ola") and names.has("Kai") and right.is_disabled("Undo")
+}
+
+test "a form closes if another tab removes its person" {
+  (left, right) = (open_tab("/"), open_tab("/"))
+  left.click("Edit")
+  dismiss(right, "Sam")
+  expect left.count(css("dialog")) == 0 and left.is_visible("for Helena Voss")
+}
+
+test "a saved chart that breaks the rules is set aside, and the page says so" {
+  tab = open_tab("/")
+  tab.store(:local, "organization", `{"people":[{"id":1,"name":"Ann","manager":1,"limit":5}]}`)
+  tab.reload()
+  expect tab.has_text(css(".alert"), "couldn’t be read") and signature(tab) == "Wen Zhao"
+}
