@@ -35,6 +35,9 @@ pub view OrgChart() {
           <Icon name={icons.locate_fixed}/>"Back to {asking.requester.name}"
         </button>
       }
+      <button class="ghost" on.click={Window.focus("profile")}>
+        <Icon name={icons.pencil}/>"Edit their record"
+      </button>
       <div class="search">
         <PersonPicker label="Find someone" on.pick={asking.center_on(value)}/>
       </div>

@@ -2,7 +2,7 @@
 import widgets/dialog { AlertDialog }
 import ./company
 import ./org { Change }
-import ./people { Id, Person }
+import ./people { Id, Limit, Person }
 import ./person_picker { by_name }
 import ./problems { Problem }
 
@@ -59,5 +59,16 @@ pub view PersonSelect(label: Str, blank: Str, among: List<Person>, edit chosen: 
         </option>
       }
     </select>
+  </label>
+}
+
+pub view SumField(label: Str, hint: Str, edit sum: Limit?) {
+  <label>
+    {label}
+    <span class="input">
+      <span aria-hidden="true">"$"</span>
+      <input aria-label={label} inputmode="decimal" value={edit @sum}/>
+    </span>
+    <small>{hint}</small>
   </label>
 }

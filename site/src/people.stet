@@ -52,6 +52,10 @@ pub fn Person.is_away(self, day: Date) -> Bool {
   @absence_on(day) is not none
 }
 
+pub fn Person.is_away_during(self, days: Span) -> Bool {
+  @absences.any(absence => absence.days.overlaps(days))
+}
+
 pub fn Person.handoff_on(self, day: Date) -> Handoff? {
   // A handoff applies on all of its stated dates, and on no others.
   claim match result {

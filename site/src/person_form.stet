@@ -1,7 +1,7 @@
 import unicode
 import ./asking
 import ./company
-import ./form_parts { ChangeDialog, PersonSelect, Proposal }
+import ./form_parts { ChangeDialog, PersonSelect, Proposal, SumField }
 import ./org { Details }
 import ./people { Id, Limit, Person }
 
@@ -42,14 +42,11 @@ pub view PersonForm(existing: Person?, under: Id?, on.close) {
       among={possible_managers(@id)}
       chosen={edit @manager}
     />
-    <label>
-      "Spending limit"
-      <span class="input">
-        <span aria-hidden="true">"$"</span>
-        <input aria-label="Spending limit" inputmode="decimal" value={edit @limit}/>
-      </span>
-      <small>"The most they may approve in one request, even as a stand-in."</small>
-    </label>
+    <SumField
+      label="Spending limit"
+      hint="The most they may approve in one request, even as a stand-in."
+      sum={edit @limit}
+    />
   </ChangeDialog>
 }
 

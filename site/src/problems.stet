@@ -6,12 +6,12 @@ pub table Problem  | message: Str {
   nobody           | "A chart needs at least one person."
   same_id          | "Two people have the same id."
   no_name          | "Everyone needs a name."
-  unknown_person   | "That names someone who isn't in the chart."
+  unknown_person   | "That names someone who isn’t in the chart."
   own_stand_in     | "Nobody can stand in for themselves."
   own_lead         | "Nobody can have a dotted line to themselves."
   own_manager      | "Nobody can report to themselves, or to someone below them."
-  absences_overlap | "Two absences of one person can't share a day."
-  handoffs_overlap | "Two handoffs from one person can't share a day."
+  absences_overlap | "Two absences of one person can’t share a day."
+  handoffs_overlap | "Two handoffs from one person can’t share a day."
   no_project       | "A dotted line needs the name of its project."
   same_project     | "A person can have only one dotted line for each project."
 }

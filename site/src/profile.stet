@@ -4,6 +4,7 @@ import widgets/dialog
 import widgets/toasts
 import ./asking
 import ./company
+import ./entries { Entries }
 import ./people { Person }
 import ./person_form { PersonForm }
 import ./wording { dollars }
@@ -36,6 +37,7 @@ pub view Profile(person: Person) {
         <Icon name={icons.trash_2}/>"Remove"
       </button>
     </header>
+    <Entries person={person}/>
     match @opened {
       some(:details) => <PersonForm
         key={person.id}

@@ -1,0 +1,94 @@
+import test_tabs { BrowserTab, css, open_tab }
+import ./page_helpers { center_on, signature }
+
+with test_tabs
+
+fn open_form(name: Str, button: Str) -> BrowserTab {
+  tab = open_tab("/")
+  center_on(tab, name)
+  tab.click(button)
+  tab
+}
+
+fn type_days(tab: BrowserTab, first: Int, last: Int) {
+  tab.type("First day", "2027-03-{first.zero_pad(2)}")
+  tab.type("Last day", "2027-03-{last.zero_pad(2)}")
+}
+
+test "time away and its stand-in are added, and undone, as one step" {
+  tab = open_form("Wen", "Add time away")
+  tab.type("Stand-in for these days", "Grace Kim, Controller")
+  tab.click("Save")
+  expect signature(tab) == "Grace Kim" and tab.is_visible("On behalf of Priya Raman, up to $3,000")
+  tab.click("Undo")
+  expect signature(tab) == "Wen Zhao" and tab.is_disabled("Undo")
+}
+
+test "a new handoff closes the days of a gap that it covers" {
+  tab = open_form("Helena", "Add a handoff")
+  tab.type("Who stands in", "Grace Kim, Controller")
+  type_days(tab, 18, 18)
+  tab.type("Cap", "90000")
+  expect tab.texts(css(".effect")) == ["Grace Kim could sign up to $15,000."]
+  tab.click("Save")
+  expect tab.is_visible("Nobody can sign Mar 17 and Mar 19")
+}
+
+test "a form says what's wrong, and keeps what was typed" {
+  tab = open_form("Priya", "Add a handoff")
+  tab.click("Save")
+  expect tab.is_visible("Choose who stands in.")
+  tab.type("Who stands in", "Noor Haddad, Staff engineer")
+  expect tab.has_text(css(".effect"), "time away of their own")
+  tab.click("Save")
+  expect tab.is_visible("Two handoffs from one person can’t share a day.")
+  type_days(tab, 25, 24)
+  tab.click("Save")
+  expect tab.is_visible("Enter both dates, with the last day on or after the first.")
+  type_days(tab, 24, 25)
+  expect tab.has_text(css(".effect"), "wouldn’t be used")
+  tab.click("Save")
+  expect tab.is_visible("Mar 24 – Mar 25, up to $4,000")
+}
+
+test "a cap that can't be read isn't saved as no cap" {
+  tab = open_form("Helena", "Edit Ingrid Solberg, Mar 20 – Mar 21, up to $30,000")
+  tab.type("Cap", each("20k", "-1"))
+  tab.click("Save")
+  expect tab.count(css("dialog")) == 1
+  tab.type("Cap", "20000")
+  tab.click("Save")
+  expect tab.texts(css(".profile li small"))
+    == ["Mar 17 – Mar 21", "Mar 20 – Mar 21, up to $20,000"]
+}
+
+test "moving or deleting time away brings someone back" {
+  tab = open_form("Tomás", "Edit Training, Feb 28 – Mar 3")
+  type_days(tab, 2, 3)
+  tab.click("Save")
+  expect signature(tab) == "Tomás Reyes"
+  center_on(tab, "Priya")
+  tab.click("Delete Vacation, Feb 27 – Mar 13")
+  expect signature(tab) == "Priya Raman"
+}
+
+test "a double click deletes only one entry" {
+  tab = open_tab("/")
+  center_on(tab, "Priya")
+
+  // Measuring moves the test to Chromium, where the next row slides under the pointer.
+  _ = tab.bounding_box(css(".profile"))
+  tab.double_click("Delete Vacation, Feb 27 – Mar 13")
+  expect tab.is_visible("Delete Travel, Mar 17 – Mar 20")
+}
+
+test "a request can be charged to a new project, until its dotted line is deleted" {
+  tab = open_form("Sam", "Add a dotted line")
+  tab.type("Project", "Audit")
+  tab.type("Who leads it", "Grace Kim, Controller")
+  tab.click("Save")
+  tab.type("Charged to", "Audit")
+  expect signature(tab) == "Grace Kim"
+  tab.click("Delete Audit, Led by Grace Kim")
+  expect signature(tab) == "Wen Zhao" and tab.value("Charged to") == ""
+}

@@ -1,0 +1,148 @@
+// The forms for an absence, a handoff and a dotted line. Each edits `before`, or else adds one.
+import time { Date }
+import unicode
+import ./asking
+import ./attempts { handed_on }
+import ./company
+import ./form_parts { ChangeDialog, PersonSelect, Proposal, SumField }
+import ./org { Change }
+import ./people { Absence, DottedLine, Handoff, Id, Person, Reason, Span }
+import ./wording { dollars }
+
+const bad_dates = "Enter both dates, with the last day on or after the first."
+
+fn span_of(first: Date?, last: Date?) -> Span? {
+  (start, end) = (try first, try last)
+  if start <= end { Span { first: start, last: end } } else { none }
+}
+
+fn colleagues(person: Person) -> List<Person> {
+  company.org.people.filter(other => other.id != person.id)
+}
+
+view DateFields(edit first: Date?, edit last: Date?) {
+  <div class="columns" style.--column-width="8rem" style.--gap="0.75rem">
+    <label>"First day" <input type="date" value={edit @first}/></label>
+    <label>"Last day" <input type="date" value={edit @last}/></label>
+  </div>
+}
+
+pub view AbsenceForm(person: Person, before: Absence?, on.close) {
+  var first: Date? = before?.days.first else asking.day
+  var last: Date? = before?.days.last else asking.day
+  var reason = before?.reason else Reason.vacation
+  var stand_in: Id? = none
+
+  fn proposal() -> Proposal {
+    days = span_of(@first, @last) else return :unready(bad_dates)
+    var changes: List<Change> = [:absence(before, Absence { days, reason: @reason })]
+    if @stand_in is some(id) { changes.push(:handoff(none, Handoff { stand_in: id, days })) }
+    :ready(changes)
+  }
+
+  <ChangeDialog
+    heading="Time away for {person.name}"
+    id={person.id}
+    proposal={proposal()}
+    on.close={on.close()}
+  >
+    <DateFields first={edit @first} last={edit @last}/>
+    <label>
+      "Reason"
+      <select value={edit @reason}>
+        for choice in Reason.all { <option value={choice.name}>{choice.label}</option> }
+      </select>
+    </label>
+    if before is none {
+      <PersonSelect
+        label="Stand-in for these days"
+        blank="Decide later"
+        among={colleagues(person)}
+        chosen={edit @stand_in}
+      />
+    } else {
+      <p class="muted">"Handoffs have their own dates, and don’t move with this."</p>
+    }
+  </ChangeDialog>
+}
+
+pub view HandoffForm(person: Person, before: Handoff?, on.close) {
+  live suggested = before?.days else person.absence_on(asking.day)?.days
+  var first: Date? = @suggested?.first else asking.day
+  var last: Date? = @suggested?.last else asking.day
+  var stand_in = before?.stand_in
+  var cap = before?.cap
+
+  fn proposal() -> Proposal {
+    id = @stand_in else return :unready("Choose who stands in.")
+    days = span_of(@first, @last) else return :unready(bad_dates)
+    :ready([:handoff(before, Handoff { stand_in: id, days, cap: @cap })])
+  }
+
+  <ChangeDialog
+    heading="Handoff from {person.name}"
+    id={person.id}
+    proposal={proposal()}
+    on.close={on.close()}
+  >
+    <PersonSelect
+      label="Who stands in"
+      blank="Choose someone"
+      among={colleagues(person)}
+      chosen={edit @stand_in}
+    />
+    <DateFields first={edit @first} last={edit @last}/>
+    <SumField
+      label="Cap"
+      hint="Optional. A cap can lower the limit, but never raise it."
+      sum={edit @cap}
+    />
+    if @stand_in is some(id) and span_of(@first, @last) is some(days) {
+      <Effect person={person} handoff={Handoff { stand_in: id, days, cap: @cap }}/>
+    }
+  </ChangeDialog>
+}
+
+// Says what a handoff would do, before it's saved.
+view Effect(person: Person, handoff: Handoff) {
+  stand_in = company.org.find(handoff.stand_in) else return
+
+  <p class="alert effect">
+    <span>
+      "{stand_in.name} could sign up to {dollars(handed_on(person.limit, handoff, stand_in))}."
+      if not person.is_away_during(handoff.days) {
+        " But {person.name} isn’t away on these days, so the handoff wouldn’t be used."
+      } else if stand_in.is_away_during(handoff.days) {
+        " But they have time away of their own within these days."
+      }
+    </span>
+  </p>
+}
+
+pub view DottedLineForm(person: Person, before: DottedLine?, on.close) {
+  var project = before?.project else ""
+  var lead = before?.lead
+
+  fn proposal() -> Proposal {
+    id = @lead else return :unready("Choose who leads the project.")
+    :ready([:dotted_line(before, DottedLine { project: unicode.trim(@project), lead: id })])
+  }
+
+  <ChangeDialog
+    heading="Dotted line for {person.name}"
+    id={person.id}
+    proposal={proposal()}
+    on.close={on.close()}
+  >
+    <label>"Project" <input autofocus autocomplete="off" value={edit @project}/></label>
+    <PersonSelect
+      label="Who leads it"
+      blank="Choose someone"
+      among={colleagues(person)}
+      chosen={edit @lead}
+    />
+    <p class="muted">
+      "A request that’s charged to the project goes to its lead first, and then to the managers."
+    </p>
+  </ChangeDialog>
+}
