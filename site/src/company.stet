@@ -1,42 +1,70 @@
 // The organization that the page is showing, which the browser keeps.
+import json { Json }
 import locale
 import storage
+import time { Date }
 import extra/undo { History }
 import ./org { Change, Org }
 import ./people { Id }
 import ./sample
 
-pub var today = locale.local_date(Clock.now()) else panic("the clock is past the year 9999")
+// The untouched sample is saved as none, so that its dates go on following today's.
+data Saved { org: Org? = none }
+Saved is Json
 
+fn to_save(take current: Org, untouched: Org) -> Saved {
+  Saved { org: if current == untouched { none } else { current } }
+}
+
+pub var today = local_today()
 var history = History<Org>.new(max_steps: 100)
 
 // Undo would erase another tab's work, so a change from there ends the history here.
-live saved =
-  storage.slot("organization", sample.company(@today), on.outside_change: @history.clear())
+live saved = storage.slot("organization", Saved {}, on.outside_change: @history.clear())
+live example = sample.company(@today)
 
-pub live org = @saved.value
-pub live is_sample = @org == sample.company(@today)
+pub live org = @saved.value.org else @example
+pub live is_sample = @saved.value.org is none
 pub live is_unreadable = @saved.is_unreadable
 pub live can_undo = @history.can_undo()
 pub live can_redo = @history.can_redo()
 
+fn local_today() -> Date {
+  locale.local_date(Clock.now()) else panic("the clock is past the year 9999")
+}
+
+task notice_midnight {
+  loop {
+    await sleep(1m)
+    @today = local_today()
+  }
+}
+
 // Makes all of the changes as one step, or fails with a Problem and makes none.
 pub fn apply(id: Id, changes: [Change]) {
+  untouched = copy @example
   before = @saved.change(it => {
-    var changed = copy it
+    latest = copy (it.org else untouched)
+    var changed = copy latest
     for change in changes { changed.apply(id, change) }
-    replace(edit it, changed)
+    it = to_save(changed, untouched)
+    latest
   })
 
   if before != @org { @history.record(before) }
 }
 
+pub fn switch_to(other: Org) {
+  if other != @org { @history.record(@org) }
+  @saved.set(to_save(other, @example))
+}
+
 pub fn step_back() {
   var current = copy @org
-  if @history.undo(edit current) { @saved.set(current) }
+  if @history.undo(edit current) { @saved.set(to_save(current, @example)) }
 }
 
 pub fn step_forward() {
   var current = copy @org
-  if @history.redo(edit current) { @saved.set(current) }
+  if @history.redo(edit current) { @saved.set(to_save(current, @example)) }
 }

@@ -63,6 +63,7 @@ pub data Details { name: Text, title: Text, manager: Id?, limit: Limit }
 pub type Change =
   | hire(Details)
   | revise(Details)
+  | take_on(report: Id)
   | remove
   | absence(before: Absence?, after: Absence?)
   | handoff(before: Handoff?, after: Handoff?)
@@ -77,6 +78,7 @@ pub fn Org.apply(edit self, id: Id, change: Change) {
       copy @people + [Person { id, name, title, manager, limit }]
     :revise(Details { name, title, manager, limit }) =>
       @changing(id, it => it = Person { ..it, name, title, manager, limit })
+    :take_on(report) => @changing(report, it => it.manager = id)
     :remove => @without(id)
     :absence(before, after) => @changing(id, it => exchange(edit it.absences, before, after))
     :handoff(before, after) => @changing(id, it => exchange(edit it.handoffs, before, after))

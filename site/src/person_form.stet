@@ -6,31 +6,33 @@ import ./org { Details }
 import ./people { Id, Limit, Person }
 
 // Edits `existing`, or else adds someone. The form starts out with them reporting to `under`.
-pub view PersonForm(existing: Person?, under: Id?, on.close) {
+// Someone new becomes the manager of `above`.
+pub view PersonForm(existing: Person?, under: Id?, above: Id? = none, on.close) {
   var name = existing?.name else ""
   var title = existing?.title else ""
   var manager = under
   var limit: Limit? = existing?.limit else 0
 
   live id = existing?.id else company.org.unused_id()
-  live proposal = match @limit {
-    none => Proposal.unready("Enter a spending limit, which may be 0.")
-    some(most) => {
-      details = Details {
-        name: unicode.trim(@name),
-        title: unicode.trim(@title),
-        manager: @manager,
-        limit: most,
-      }
 
-      Proposal.ready([if existing is none { :hire(details) } else { :revise(details) }])
+  fn proposal() -> Proposal {
+    most = @limit else return :unready("Enter a spending limit, which may be 0.")
+    details = Details {
+      name: unicode.trim(@name),
+      title: unicode.trim(@title),
+      manager: @manager,
+      limit: most,
     }
+
+    if existing is not none { return :ready([:revise(details)]) }
+    report = above else return :ready([:hire(details)])
+    :ready([:hire(details), :take_on(report)])
   }
 
   <ChangeDialog
     heading={existing.map(person => "Edit {person.name}") else "Add a person"}
     id={@id}
-    proposal={@proposal}
+    proposal={proposal()}
     on.saved={asking.center_on(value)}
     on.close={on.close()}
   >

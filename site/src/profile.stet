@@ -9,7 +9,7 @@ import ./people { Person }
 import ./person_form { PersonForm }
 import ./wording { dollars }
 
-type Opened = details | new_report
+type Opened = details | new_report | new_manager
 
 pub view Profile(person: Person) {
   var opened: Opened? = none
@@ -30,6 +30,11 @@ pub view Profile(person: Person) {
         <button on.click={asking.ask_as(person.id)}>"Ask as this person"</button>
       }
       <button class="ghost" on.click={@opened = :details}><Icon name={icons.pencil}/>"Edit"</button>
+      if person.manager is none {
+        <button class="ghost" on.click={@opened = :new_manager}>
+          <Icon name={icons.arrow_up_from_line}/>"Add a manager"
+        </button>
+      }
       <button class="ghost" on.click={@opened = :new_report}>
         <Icon name={icons.user_plus}/>"Add a report"
       </button>
@@ -41,7 +46,7 @@ pub view Profile(person: Person) {
     match @opened {
       some(:details) => <PersonForm
         key={person.id}
-        existing={person}
+        existing={copy person}
         under={person.manager}
         on.close={@opened = none}
       />
@@ -49,6 +54,13 @@ pub view Profile(person: Person) {
         key={person.id}
         existing={none}
         under={person.id}
+        on.close={@opened = none}
+      />
+      some(:new_manager) => <PersonForm
+        key={person.id}
+        existing={none}
+        under={none}
+        above={person.id}
         on.close={@opened = none}
       />
       none => {}

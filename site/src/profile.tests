@@ -92,7 +92,11 @@ test "a form closes if another tab removes its person" {
 
 test "a saved chart that breaks the rules is set aside, and the page says so" {
   tab = open_tab("/")
-  tab.store(:local, "organization", `{"people":[{"id":1,"name":"Ann","manager":1,"limit":5}]}`)
+  tab.store(
+    :local,
+    "organization",
+    `{"org":{"people":[{"id":1,"name":"Ann","manager":1,"limit":5}]}}`,
+  )
   tab.reload()
   expect tab.has_text(css(".alert"), "couldn’t be read") and signature(tab) == "Wen Zhao"
 }

@@ -1,5 +1,16 @@
+// The buttons that act on the whole chart.
+import browser
 import icons { Icon }
+import uploads { FileButton }
+import widgets/dialog
+import widgets/menus { Menu, MenuItem }
+import widgets/toasts
+import ./asking
+import ./chart_file
 import ./company
+import ./org { Org }
+import ./people { Id, Person }
+import ./sample
 
 pub view Toolbar() {
   <button
@@ -20,4 +31,55 @@ pub view Toolbar() {
   >
     <Icon name={icons.redo_2}/>
   </button>
+  <FileButton
+    class="ghost icon"
+    aria-label="Open a chart"
+    data-tip="Open a chart"
+    accept=".json"
+    multiple={false}
+    on.files={for file in value { open_file(file) }}
+  >
+    <Icon name={icons.folder_open}/>
+  </FileButton>
+  <Menu class="ghost icon" aria-label="More">
+    view label() { <Icon name={icons.ellipsis}/> }
+    <MenuItem on.click={download()}>"Download this chart"</MenuItem>
+    <MenuItem on.click={start_afresh()}>"Start your own chart"</MenuItem>
+    <MenuItem on.click={load(sample.company(company.today), sample.requester)}>
+      "Bring back the sample"
+    </MenuItem>
+  </Menu>
+}
+
+fn download() {
+  Files.download(File([chart_file.write(company.org)], "who-signs.json"))
+}
+
+fn start_afresh() {
+  you = Person { id: 1, name: "You", limit: 0 }
+  load(Org.of([you]) catch _ { panic("one person has no problems") }, you.id)
+}
+
+action open_file(file: File) {
+  queue if running
+
+  text = await Files.read_text(file) else return refuse_file("It isn’t text.")
+  opened = chart_file.parse(text) catch bad { return refuse_file(bad.why) }
+  asker = opened.people.first_where(person => person.manager is not none) else opened.people[0]
+  load(opened, asker.id)
+}
+
+fn refuse_file(why: Str) {
+  toasts.show("That file couldn’t be opened as a chart. {why}", kind: :error, duration: 0s)
+}
+
+action load(other: Org, requester: Id) {
+  skip if running
+
+  detail = "Undo can bring it back until you leave this page. Download it first to keep it."
+  if company.is_sample
+      or await dialog.confirm("Replace your chart?", detail: detail, accept: "Replace") {
+    company.switch_to(other)
+    asking.ask_as(requester)
+  }
 }
