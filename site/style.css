@@ -15,9 +15,11 @@
 }
 
 html, body { background: var(--paper) }
-h2 { font-family: var(--font-heading) }
+html { scroll-padding-top: 4rem }
+h2 { font-family: var(--font-heading); font-size: 1.2rem }
 
 .panel {
+  --background: var(--card);
   min-width: 0;
   padding: 0.875rem 1rem;
   border: 1px solid var(--border);

@@ -50,7 +50,7 @@ p, h2, ol { margin: 0 }
 }
 
 .trail { padding: 0.5rem 0.25rem 0; overflow-wrap: anywhere }
-.trail h2 { margin-bottom: 0.75rem; font-size: 1.2rem }
+.trail h2 { margin-bottom: 0.75rem }
 ol { padding: 0; list-style: none }
 li { position: relative; display: flex; gap: 0.75rem; margin: 0; padding-bottom: 1.1rem }
 li > div { flex: 1; min-width: 0 }

@@ -6,6 +6,7 @@ import ./asking
 import ./attempts { Attempt, Request }
 import ./company
 import ./coverage { next_chance }
+import ./people { Id }
 import ./routing { approvers }
 import ./steps { Step }
 import ./wording { dollars, short_date }
@@ -65,26 +66,26 @@ view NoSignature(request: Request) {
   }
 }
 
-pub view TrailList() {
+pub view TrailList(on.pick: Id) {
   if asking.told.is_empty() { return }
   <section class="trail">
     <h2>"The trail"</h2>
     <ol>
-      for step in asking.told { <TrailStep step={step}/> }
+      for step in asking.told {
+        <TrailStep step={step} on.pick={on.pick(step.person.id)}/>
+      }
     </ol>
   </section>
 }
 
-view TrailStep(step: Step) {
+view TrailStep(step: Step, on.pick) {
   <li>
     <span class="step-number" class.signs={step.outcome == :signs} aria-hidden="true">
       {step.number}
     </span>
     <div>
       <header>
-        <button class="link who" on.click={asking.center_on(step.person.id)}>
-          {step.person.name}
-        </button>
+        <button class="link who" on.click={on.pick()}>{step.person.name}</button>
         <span class="badge {step.outcome.tone}">{step.outcome.label}</span>
       </header>
       <p class="role">{step.role}</p>

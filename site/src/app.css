@@ -1,18 +1,40 @@
 .page { max-width: 92rem; margin-inline: auto; padding: 0 1.5rem 3rem }
 
-.masthead { display: flex; gap: 0.25rem; align-items: center; padding-block: 0.875rem }
+.masthead {
+  position: sticky;
+  top: 0;
+  z-index: 5;
+  display: flex;
+  gap: 0.25rem;
+  align-items: center;
+  height: 3.5rem;
+  margin-inline: -0.5rem;
+  padding-inline: 0.5rem;
+  background: var(--paper);
+}
 
 h1 { display: flex; gap: 0.5rem; align-items: center; margin: 0 auto 0 0; font-size: 1.7rem }
 h1 :global(svg) { width: 1.2em; height: 1.2em; color: var(--pen) }
 
-.desk { display: grid; grid-template-columns: minmax(0, 1fr) 22.5rem; gap: 1.5rem; align-items: start }
-.workings, .answer { display: grid; grid-template-columns: minmax(0, 1fr); gap: 0.875rem }
+.desk, .answer, .views { display: grid; grid-template-columns: minmax(0, 1fr); gap: 0.75rem 1.5rem }
+.views { margin: 0; padding: 0.5rem 0 0 }
 
-/* In one column, the answer comes straight after the question. */
-@media (width < 66rem) {
+/* Where there's room, the answer stays in sight while the chart is being edited. */
+@media (width >= 72rem) {
+  .desk { grid-template: auto auto 1fr / minmax(0, 1fr) 22.5rem; align-items: start }
+
+  .answer {
+    position: sticky;
+    top: 3.5rem;
+    grid-area: 1 / 2 / 4;
+    max-height: calc(100dvh - 3.5rem);
+    padding-inline: 2px;
+    overflow-y: auto;
+  }
+}
+
+@media (width < 40rem) {
   .page { padding-inline: 0.75rem }
-  h1 { font-size: 1.25rem }
-  .desk { grid-template-columns: minmax(0, 1fr); gap: 1rem }
-  .workings, .answer { display: contents }
-  .desk :global(.request), .desk :global(.slip), .desk :global(.trail) { order: -1 }
+  .masthead { gap: 0 }
+  h1 { font-size: 1.15rem }
 }

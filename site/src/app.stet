@@ -1,5 +1,7 @@
 import icons { Icon }
+import site
 import widgets/dialog { ConfirmDialog }
+import widgets/tabs
 import widgets/toasts { ToastList }
 import widgets/tooltips { Tooltips }
 import ./answer { Slip, TrailList }
@@ -7,8 +9,19 @@ import ./asking { RequestForm }
 import ./calendar { Calendar }
 import ./chart { OrgChart }
 import ./company
+import ./everyone { Everyone }
+import ./people { Id }
 import ./profile { Profile }
 import ./toolbar { Toolbar }
+
+const config = site.Config { base: "./" }
+
+table Tab | label: Str {
+  around  | "Chart"
+  whole   | "Everyone"
+}
+
+var shown_tab = Tab.around
 
 view Page() {
   <div class="page">
@@ -22,13 +35,42 @@ view Page() {
       </p>
     }
     <main class="desk">
-      <div class="workings">
-        <RequestForm/><Calendar/><OrgChart/><Profile key={asking.center.id} person={asking.center}/>
-      </div>
-      <div class="answer"><Slip/><TrailList/></div>
+      <RequestForm/>
+      <div class="answer"><Slip/><TrailList on.pick={show_in_chart(value)}/></div>
+      <Calendar/>
+      <Organization/>
     </main>
     <ConfirmDialog/>
     <ToastList/>
     <Tooltips/>
   </div>
+}
+
+view Organization() {
+  <div>
+    <tabs.Tabs
+      id="views"
+      aria-label="Views"
+      items={Tab.all}
+      selected={@shown_tab}
+      on.select={@shown_tab = value}
+    >
+      view label(tab) { {tab.label} }
+    </tabs.Tabs>
+    <tabs.Panel id="views" class="views">
+      match @shown_tab {
+        :around => {
+          <OrgChart/>
+          <Profile key={asking.center.id} person={asking.center}/>
+        }
+        :whole => <Everyone on.pick={show_in_chart(value)}/>
+      }
+    </tabs.Panel>
+  </div>
+}
+
+fn show_in_chart(id: Id) {
+  asking.center_on(id)
+  @shown_tab = :around
+  Window.scroll_into_view("chart")
 }

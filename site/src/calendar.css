@@ -1,7 +1,6 @@
 .calendar { display: grid; gap: 0.5rem; padding-top: 0.625rem }
 header { display: flex; flex-wrap: wrap; gap: 0.25rem 1rem; align-items: center }
 h2, p, label { margin: 0 }
-h2 { font-size: 1.2rem }
 .status { white-space: normal }
 .controls { display: flex; align-items: center; margin-inline-start: auto }
 .controls label { margin-inline-end: 0.75rem; font-size: 0.8125rem }

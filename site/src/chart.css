@@ -1,6 +1,6 @@
 .chart { display: grid; grid-template-columns: minmax(0, 1fr); gap: 0.5rem; padding-inline: 0 }
 header, .legend { display: flex; flex-wrap: wrap; gap: 0.5rem; align-items: center; padding-inline: 1rem }
-h2 { margin: 0 auto 0 0; font-size: 1.2rem; overflow-wrap: anywhere }
+h2 { margin: 0 auto 0 0; overflow-wrap: anywhere }
 header button { max-width: 100%; overflow: hidden }
 .search { width: 12rem }
 

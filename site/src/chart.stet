@@ -27,7 +27,7 @@ pub view OrgChart() {
     @zoom = if screen.is_narrow { close_up(@frame, screen.width) } else { Zoom() }
   }
 
-  <section class="panel chart">
+  <section id="chart" class="panel chart">
     <header>
       <h2>"Around {asking.center.name} on {short_date(asking.day, company.today)}"</h2>
       if asking.center.id != asking.requester.id {

@@ -2,4 +2,3 @@
 header { display: flex; flex-wrap: wrap; gap: 0.25rem; align-items: center }
 hgroup { flex: 1 1 14rem; margin: 0 }
 h2, p { margin: 0 }
-h2 { font-size: 1.2rem }

@@ -1,0 +1,86 @@
+// The same request as if each person had made it, which shows the gaps across the organization.
+import fields
+import extra/data_table { DataTable, column }
+import ./asking
+import ./attempts { Request }
+import ./calendar
+import ./company
+import ./coverage { signer_on, stuck_days }
+import ./people { Dollars, Id, Person }
+import ./person_picker { Nameplate }
+import ./wording { dollars, short_date }
+
+pub data Row {
+  id: Id,
+  name: Text,
+  title: Text,
+  limit: Dollars,
+  status: Text,
+  signer: Text,
+  stuck: Int,
+}
+
+pub Row is fields.Fields
+
+fn row_for(person: Person, model: Request) -> Row {
+  request = Request { requester: person.id, amount: model.amount, day: model.day }
+  Row {
+    id: person.id,
+    name: person.name,
+    title: person.title,
+    limit: person.limit,
+    status: person.absence_on(request.day)?.reason.label else "In",
+    signer: signer_on(company.org, request, request.day).map(id => company.org.person(id).name)
+      else "Nobody",
+    stuck: stuck_days(company.org, request, calendar.days).size,
+  }
+}
+
+pub view Everyone(on.pick: Id) {
+  <section class="panel everyone stack">
+    if asking.request is some(request) {
+      <hgroup>
+        <h2>
+          "If each person asked for {dollars(request.amount)} on {short_date(request.day, company.today)}"
+        </h2>
+        <p>
+          "It’s charged to their own team. Stuck days are those in {calendar.period} when nobody could sign."
+        </p>
+      </hgroup>
+      <Roll request={request} on.pick={on.pick(value)}/>
+    } else {
+      <p class="muted">"Enter an amount and a date to see who would sign for each person."</p>
+    }
+  </section>
+}
+
+view Roll(request: Request, on.pick: Id) {
+  live columns = [
+    column("name", "Person", also_shows: ["title"]),
+    column("status", "That day"),
+    column("limit", "Own limit"),
+    column("signer", "Who signs for them"),
+    column("stuck", "Stuck days"),
+  ]
+  live rows = company.org.people.map(person => row_for(person, request))
+  live table = data_table.table(@rows, row => "{row.id}", @columns, default_sort: "-stuck,name")
+
+  <DataTable table={@table} label="Everyone">
+    view cell(row, field) {
+      match field {
+        "name" => if company.org.find(row.id) is some(person) {
+          <button
+            class="plain row-link"
+            aria-label="Show {row.name} in the chart"
+            on.click={on.pick(row.id)}
+          >
+            <Nameplate person={person}/>
+          </button>
+        }
+        "limit" => "{dollars(row.limit)}"
+        "stuck" => <span class="badge" class.danger={row.stuck > 0}>{row.stuck}</span>
+        else => "{@table.cell_text(row, field)}"
+      }
+    }
+  </DataTable>
+}
