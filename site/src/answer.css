@@ -63,7 +63,7 @@ li:not(:last-child)::before {
   border-left: 2px solid var(--pen);
 }
 
-.who { color: var(--foreground); font-size: 0.95rem; font-weight: 650; text-align: start }
+.who { flex: 0 1 auto; min-width: 0; white-space: normal; overflow-wrap: anywhere; color: var(--foreground); font-size: 0.95rem; font-weight: 650; text-align: start }
 .badge { flex: none }
 .role { margin-bottom: 0.25rem; color: var(--muted-foreground); font-size: 0.8125rem }
 .onward { display: flex; gap: 0.35rem; align-items: center; margin-top: 0.4rem; color: var(--pen); font-weight: 600 }

@@ -31,6 +31,16 @@ test "Sam signs as a stand-in for a colleague, but not for himself" {
   expect tab.texts(css(".signature")) == ["Sam Okafor"]
 }
 
+test "one requester after another can be picked with the mouse" {
+  tab = open_tab("/")
+  for (name, signer) in [("Jonas Berg", "Sam Okafor"), ("Grace Kim", "Ingrid Solberg")] {
+    tab.click("Who’s asking")
+    expect tab.value("Who’s asking") == ""
+    tab.click(css("[role=option] b", text: name))
+    expect tab.texts(css(".signature")) == [signer]
+  }
+}
+
 test "a name that's left half typed changes nothing" {
   tab = open_tab("/")
   tab.type("Who’s asking", "Gra")

@@ -2,10 +2,10 @@
 header, .legend { display: flex; flex-wrap: wrap; gap: 0.5rem; align-items: center; padding-inline: 1rem }
 h2 { margin: 0 auto 0 0; overflow-wrap: anywhere }
 header button { max-width: 100%; overflow: hidden }
-.search { width: 12rem }
+.search { flex: 1 1 8rem; max-width: 12rem }
 
 .canvas { container-type: inline-size; background: radial-gradient(var(--border) 1px, transparent 1px) center / 18px 18px }
-.canvas.narrow { height: 26rem }
+.canvas.narrow { height: max(26rem, var(--tallness) * 1vw) }
 .stage { position: relative; width: 100cqw }
 .lines { display: block; width: 100% }
 

@@ -22,7 +22,7 @@ pub view OrgChart() {
 
   // The whole chart would be too small to read on a phone, so there it starts close to its center.
   task aim {
-    restart on asking.center.id, screen.is_narrow
+    restart on asking.center.id, @frame, screen.is_narrow
 
     @zoom = if screen.is_narrow { close_up(@frame, screen.width) } else { Zoom() }
   }
@@ -42,7 +42,7 @@ pub view OrgChart() {
         <PersonPicker label="Find someone" on.pick={asking.center_on(value)}/>
       </div>
     </header>
-    <div class="canvas" class.narrow={screen.is_narrow}>
+    <div class="canvas" class.narrow={screen.is_narrow} style.--tallness={percent(@frame.height)}>
       <Zoomable label="Organization chart" fills={screen.is_narrow} zoom={edit @zoom}>
         // One em is ten of the layout's units, so the cards' text scales with the chart.
         <div class="stage" style.font-size="{percent(10)}cqw">

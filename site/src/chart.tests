@@ -22,6 +22,7 @@ test "only the lines that the request runs along are inked" {
   tab.click("Stand-ins in a circle")
   expect lines.map(line => taken(tab, line)) == [2, 0, 1, 1]
   expect tab.attribute(css(".lines .taken.handoff"), "d") == "M92 -100 H112 V-100 H126"
+  expect tab.attribute(css(".lines .circle"), "d") == "M132 -84 H112 V-84 H98"
   tab.click("A dotted line")
   expect lines.map(line => taken(tab, line)) == [0, 1, 0, 0]
 }

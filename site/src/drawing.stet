@@ -1,5 +1,5 @@
 // The geometry of a chart's frame and lines, and which of them a request runs along.
-import ./layout { Card, Chart, Link, card_height, card_width }
+import ./layout { Card, Chart, Link, card_height, card_width, column_width }
 import ./people { Id }
 import ./steps { Step }
 
@@ -31,7 +31,14 @@ fn extent(middles: [Int], card_size: Int, least: Int) -> (Int, Int) {
 
 pub fn path_of(chart: Chart, link: Link) -> Text {
   (from, to) = (chart.cards[link.from], chart.cards[link.to])
-  if link.line == :circle { return back_underneath(from, to) }
+  if link.line == :circle {
+    return if (from.x - to.x).abs() == column_width {
+      straight_back(from, to)
+    } else {
+      back_underneath(from, to)
+    }
+  }
+
   if link.line == :reporting or from.part is :member(_) {
     upward(from, to)
   } else {
@@ -47,6 +54,11 @@ fn sideways(from: Card, to: Card, has_arrow: Bool) -> Text {
   side = if to.x > from.x { 1 } else { -1 }
   end = to.x - side * (card_width / 2 + if has_arrow { arrow } else { 0 })
   "M{from.x + side * card_width / 2} {from.y} H{(from.x + to.x) / 2} V{to.y} H{end}"
+}
+
+// Between neighbors, the way back fits under the way there, and crosses nothing.
+fn straight_back(from: Card, to: Card) -> Text {
+  sideways(Card { ..from, y: from.y + bend }, Card { ..to, y: to.y + bend }, true)
 }
 
 fn back_underneath(from: Card, to: Card) -> Text {

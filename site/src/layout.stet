@@ -8,7 +8,7 @@ import ./people { Id, Limit, Person, Span }
 
 pub const card_width = 184
 pub const card_height = 68
-const column_width = 224
+pub const column_width = 224
 const row_height = 100
 
 // This is even, so that the line to a second row of reports runs between two cards of the first.
@@ -102,6 +102,7 @@ fn Chart.add_beside(edit self, org: Org, center: Person, day: Date) {
     y -= row_height
   }
 
+  if center.is_away(day) { return }
   for person in org.people {
     handoff = person.handoff_on(day) else continue
     if handoff.stand_in != center.id or not person.is_away(day) { continue }

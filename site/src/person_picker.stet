@@ -32,6 +32,7 @@ pub view PersonPicker(label: Str, chosen: Str = "", on.pick: Id) {
     options={matching(company.org.people, @typed else "")}
     no_options="Nobody has that name or title."
     on.focus={@typed = ""}
+    on.pointerdown={if @typed is none { @typed = "" }}
     on.input={@typed = value}
     on.blur={@typed = none}
     on.pick={
