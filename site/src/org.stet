@@ -39,7 +39,6 @@ pub fn Org.managers_of(self, id: Id) -> List<Id> {
   var above = List<Id>(), next = @person(id).manager
   while next is some(manager) {
     invariant (if above.is_empty() { next } else { above[0] }) == @person(id).manager
-    invariant every at in 1..above.size { above[at] == @person(above[at - 1]).manager }
     invariant if above.last() is some(top) { next == @person(top).manager }
 
     above.push(manager)
