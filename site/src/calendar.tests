@@ -21,6 +21,8 @@ test "the strip names each day's signer, and the days that have none" {
   for label in expected { expect has_bar(tab, "signer", label) }
   expect tab.is_visible("Nobody can sign Mar 17 – Mar 19")
   expect tab.count(css(".day.stuck")) == 3
+  expect tab.texts(css(".bar"))
+    == ["Wen Zhao", "TR", "Marcus Bell", "WZ", "Priya Raman", "Nobody", "MB", "Priya Raman"]
 }
 
 test "a gap's bar lies under its days" {
@@ -41,6 +43,7 @@ test "a stuck request offers the next day that works" {
   tab = open_tab("/")
   tab.click("Wednesday, March 17, 2027: nobody can sign")
   expect tab.texts(css(".signature")) == ["Nobody can sign"]
+  expect tab.is_visible("It has to wait 3 days.")
   tab.click("Go to Mar 20")
   expect tab.texts(css(".signature")) == ["Marcus Bell"]
 }

@@ -41,3 +41,13 @@ test "browsing moves the center, and leaves the request alone" {
   tab.click("Back to Sam Okafor")
   expect tab.is_visible("Around Sam Okafor on Mar 1")
 }
+
+test "a line meets the two cards that it joins" {
+  tab = open_tab("/")
+  line = tab.bounding_box(css(".lines .taken.reporting"))
+  sam = tab.bounding_box(css(".person[aria-current=true]"))
+  priya = tab.bounding_boxes(css(".reached"))[0]
+  expect (line.x + line.width / 2.0 - sam.x - sam.width / 2.0).abs() < 1.0
+  expect (line.y + line.height - sam.y).abs() < 3.0
+  expect (line.y - priya.y - priya.height).abs() < 3.0
+}

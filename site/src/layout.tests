@@ -58,3 +58,10 @@ test "a large team wraps into rows" {
   expect chart.cards.count(card => card.part == :report) == 9
   expect places(chart).last() == "New 0,300"
 }
+
+test "a stand-in's own chart shows whom they're covering for that day" {
+  wen = sample.company(march(1)).people.first_where(it => it.name == "Wen Zhao")?.id
+    else panic("Wen is in the sample")
+  expect ties(sample_chart(wen, 1), :handoff) == ["Tomás Reyes > Wen Zhao"]
+  expect ties(sample_chart(wen, 4), :handoff).is_empty()
+}
