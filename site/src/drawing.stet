@@ -79,10 +79,12 @@ pub data Journey { steps: List<Step>, line: List<Id>, project: Text? }
 
 pub fn Journey.runs_along(self, chart: Chart, link: Link) -> Bool {
   (from, to) = (chart.cards[link.from], chart.cards[link.to])
+
+  // A project's lead may be a manager too, but the request reaches them by the dotted line.
+  is_to_lead = @project is not none and step_at(to, @steps)?.number == 1
+
   match link.line {
-    :reporting => @line.has(from.person.id)
-      and step_at(to, @steps) is some(step)
-      and not (@project is not none and step.number == 1)
+    :reporting => @line.has(from.person.id) and step_at(to, @steps) is not none and not is_to_lead
     :dotted => not @steps.is_empty()
       and @line.first() == from.person.id
       and @project is some(name)

@@ -2,7 +2,7 @@
 import time { Date }
 import ./attempts { Attempt, Ending, Request }
 import ./org { Org }
-import ./people { Id, Limit, Person }
+import ./people { Id, Limit, Person, Span }
 import ./routing { Trail, project_lead }
 import ./wording { dates, dollars, short_date }
 
@@ -115,15 +115,8 @@ fn why_away(org: Org, person: Person, day: Date) -> Text {
 // Mentions the nearest handoff that covers another part of the same absence, if there is one.
 fn missed_handoff(org: Org, person: Person, day: Date) -> Text {
   absence = person.absence_on(day) else return ""
-  nearest = person.handoffs
-      .filter(handoff => handoff.days.overlaps(absence.days))
-      .min_by(
-        handoff => max(
-          time.days_between(day, handoff.days.first),
-          time.days_between(handoff.days.last, day),
-        )
-      )
-    else return ""
+  others = person.handoffs.filter(handoff => handoff.days.overlaps(absence.days))
+  nearest = others.min_by(handoff => days_outside(handoff.days, day)) else return ""
 
   subject = " The handoff to {org.person(nearest.stand_in).name}"
   if nearest.days.last < day {
@@ -131,6 +124,10 @@ fn missed_handoff(org: Org, person: Person, day: Date) -> Text {
   } else {
     "{subject} doesn’t start until {short_date(nearest.days.first, day)}."
   }
+}
+
+fn days_outside(span: Span, day: Date) -> Int {
+  max(time.days_between(day, span.first), time.days_between(span.last, day))
 }
 
 fn onward_from(trail: Trail, turn: Int) -> Text? {
