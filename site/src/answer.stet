@@ -60,9 +60,7 @@ view NoSignature(request: Request) {
       "Waiting won’t help. The highest limit among the approvers is {dollars(limit)}."
     </p>
   } else {
-    <p class="standing">
-      "{asking.requester.name} has no manager, and nobody approves their own request."
-    </p>
+    <p class="standing">"There’s no manager to ask, and nobody approves their own request."</p>
   }
 }
 

@@ -54,7 +54,7 @@ test "a request that waiting won't help says why" {
   expect tab.is_visible("Waiting won’t help. The highest limit among the approvers is $100,000.")
   tab.type("Who’s asking", "Helena")
   tab.press("enter")
-  expect tab.is_visible("Helena Voss has no manager, and nobody approves their own request.")
+  expect tab.is_visible("There’s no manager to ask, and nobody approves their own request.")
 }
 
 test "the arrows move by a day, and the buttons by a page" {

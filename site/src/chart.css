@@ -2,6 +2,7 @@
 header, .legend { display: flex; flex-wrap: wrap; gap: 0.5rem; align-items: center; padding-inline: 1rem }
 h2 { margin: 0 auto 0 0; overflow-wrap: anywhere }
 header button { max-width: 100%; overflow: hidden }
+.alert { margin: 0 1rem }
 .search { flex: 1 1 8rem; max-width: 12rem }
 
 .canvas { container-type: inline-size; background: radial-gradient(var(--border) 1px, transparent 1px) center / 18px 18px }

@@ -42,6 +42,11 @@ pub view OrgChart() {
         <PersonPicker label="Find someone" on.pick={asking.center_on(value)}/>
       </div>
     </header>
+    if company.org.people.size == 1 {
+      <p class="alert primary">
+        "To build the chart, add a manager or a report in the record below it."
+      </p>
+    }
     <div class="canvas" class.narrow={screen.is_narrow} style.--tallness={percent(@frame.height)}>
       <Zoomable label="Organization chart" fills={screen.is_narrow} zoom={edit @zoom}>
         // One em is ten of the layout's units, so the cards' text scales with the chart.

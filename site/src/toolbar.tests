@@ -18,6 +18,7 @@ test "a chart is built from nothing, downloaded, and opened in another browser" 
   tab = open_tab("/")
   choose(tab, "Start your own chart")
   expect tab.texts(css(".person b")) == ["You"] and signature(tab) == "Nobody can sign"
+  expect tab.has_text(css(".chart .alert"), "add a manager")
   tab.click("Add a manager")
   tab.type("Name", "Rosa")
   tab.type("Spending limit", "2400")
