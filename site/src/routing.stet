@@ -1,18 +1,33 @@
 // Takes a request from one approver to the next, until someone can sign it.
 import ./attempts { Attempt, Request, Stop, ask, is_faithful }
 import ./org { Org }
-import ./people { Id }
+import ./people { Id, Person }
 
 pub data Trail { attempts: List<Attempt> }
 
 pub fn Trail.signing(self) -> read Attempt? {
+  claim match result {
+    some(attempt) => @attempts.last() == attempt and attempt.ending == :signs
+    none => @attempts.last()?.ending != :signs
+  }
+
   last = try @attempts.last()
   if last.ending == :signs { last } else { none }
 }
 
-pub fn Trail.signer(self) -> Id? { (try @signing()).last().person.id }
+pub fn Trail.signer(self) -> Id? {
+  claim result == @signing()?.stops.last()?.person.id
+
+  (try @signing()).last().person.id
+}
 
 pub fn project_lead(org: Org, request: Request) -> Id? {
+  spec lines = org.person(request.requester).dotted_lines
+  claim match result {
+    some(lead) => any line in lines { line.project == request.project and line.lead == lead }
+    none => every line in lines { line.project != request.project }
+  }
+
   org.person(request.requester).lead_of(try request.project)
 }
 
@@ -20,7 +35,7 @@ pub fn project_lead(org: Org, request: Request) -> Id? {
 pub fn approvers(org: Org, request: Request) -> List<Id> {
   spec above = org.managers_of(request.requester)
   claim if project_lead(org, request) is some(first) {
-    result.first() == first
+    result.first() == first and result[1..] == above.filter(manager => manager != first)
   } else {
     result == above
   }
@@ -34,10 +49,7 @@ pub fn approvers(org: Org, request: Request) -> List<Id> {
 }
 
 pub fn route(org: Org, request: Request) -> Trail {
-  route_along(org, request, approvers(org, request))
-}
-
-fn route_along(org: Org, request: Request, line: [Id]) -> Trail {
+  spec line = approvers(org, request)
   spec tried = result.attempts
 
   // The approvers are asked in order, and each one's stand-ins are followed by the rules.
@@ -64,6 +76,12 @@ fn route_along(org: Org, request: Request, line: [Id]) -> Trail {
       and every stop in attempt.stops { request.amount <= stop.person.limit }
   }
 
+  // A signer's authority starts with an approver, and reaches them only by handoffs that allow it.
+  claim if result.signing() is some(Attempt { stops, .. }) {
+    line.has(stops[0].person.id)
+      and every at in 1..stops.size { may_pass(request, stops[at - 1].person, stops[at].person.id) }
+  }
+
   // A request is never left waiting while one of its approvers is in and could sign it.
   claim if result.signer() is none {
     every id in line {
@@ -74,11 +92,21 @@ fn route_along(org: Org, request: Request, line: [Id]) -> Trail {
   }
 
   var attempts = List<Attempt>()
-  for approver in line {
+  for approver in approvers(org, request) {
     attempt = ask(org, request, approver)
     attempts.push(attempt)
     if attempt.ending == :signs { break }
   }
 
   Trail { attempts }
+}
+
+// This reads the record's own dates and caps, so that it shares no helper with the search.
+spec fn may_pass(request: Request, from: Person, to: Id) -> Bool {
+  (any absence in from.absences { absence.days.first <= request.day <= absence.days.last })
+    and any handoff in from.handoffs {
+      handoff.stand_in == to
+        and handoff.days.first <= request.day <= handoff.days.last
+        and request.amount <= (handoff.cap else request.amount)
+    }
 }

@@ -1,6 +1,6 @@
 import ./attempts { Amount }
 import ./helpers { ann, away, bo, cleo, dev, hand_to, lee, march, mia, small_org }
-import ./people { Dollars, DottedLine, Limit, Person }
+import ./people { Dollars, DottedLine, Limit }
 
 fn asks(requester: Id, amount: Amount, project: Text? = none) -> Request {
   Request { requester, amount, day: march(7), project }
