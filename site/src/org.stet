@@ -9,6 +9,8 @@ pub type Org { pub readonly people: List<Person> }
 pub Org is Json
 
 pub fn Org.of(take people: List<Person>) -> Org {
+  claim if succeeds { result.people == old people }
+
   if problem_with(people) is some(problem) { fail problem }
   Org { people }
 }
@@ -72,6 +74,9 @@ pub type Change =
 pub fn Org.apply(edit self, id: Id, change: Change) {
   claim if fails { identical(self, old self) }
 
+  // An accepted change does just what it says, and leaves the rest of the chart alone.
+  claim if succeeds { is_carried_out(old @people, id, change, @people) }
+
   self = Org.of(match change {
     :hire(Details { name, title, manager, limit }) =>
       copy @people + [Person { id, name, title, manager, limit }]
@@ -109,4 +114,58 @@ fn Org.without(self, id: Id) -> List<Person> {
 fn exchange<T: Equal + Copy + Owned>(edit items: List<T>, before: T?, after: T?) {
   items.retain(item => before != item)
   if after is some(item) { items.push(item) }
+}
+
+// The rest of this file says what each change should do. It's only used in proofs.
+spec fn is_carried_out(before: [Person], id: Id, change: Change, after: [Person]) -> Bool {
+  match change {
+    :hire(Details { name, title, manager, limit }) =>
+      after == before + [Person { id, name, title, manager, limit }]
+    :remove => {
+      staying = before.filter(person => person.id != id)
+      after.size == staying.size and any leaver in before {
+        leaver.id == id and every at, was in staying { is_untied(was, leaver, after[at]) }
+      }
+    }
+    else => {
+      subject = if change is :take_on(report) { report } else { id }
+      after.size == before.size
+        and (any was in before { was.id == subject })
+        and every at, was in before {
+          if was.id == subject { is_edited(was, id, change, after[at]) } else { after[at] == was }
+        }
+    }
+  }
+}
+
+spec fn is_edited(was: Person, id: Id, change: Change, now: Person) -> Bool {
+  match change {
+    :revise(Details { name, title, manager, limit }) => now
+      == Person { ..was, name, title, manager, limit }
+    :take_on(_) => now == Person { ..was, manager: id }
+    :absence(before, after) => now == Person { ..was, absences: now.absences }
+      and is_exchanged(was.absences, before, after, now.absences)
+    :handoff(before, after) => now == Person { ..was, handoffs: now.handoffs }
+      and is_exchanged(was.handoffs, before, after, now.handoffs)
+    :dotted_line(before, after) => now == Person { ..was, dotted_lines: now.dotted_lines }
+      and is_exchanged(was.dotted_lines, before, after, now.dotted_lines)
+    :hire(_) | :remove => false
+  }
+}
+
+spec fn is_exchanged<T: Equal + Copy + Owned>(was: [T], before: T?, after: T?, now: [T]) -> Bool {
+  kept = was.filter(item => before != item)
+  if after is some(item) { now == kept + [item] } else { now == kept }
+}
+
+spec fn is_untied(was: Person, leaver: Person, now: Person) -> Bool {
+  now == Person {
+    ..was,
+    manager: now.manager,
+    handoffs: now.handoffs,
+    dotted_lines: now.dotted_lines,
+  }
+    and now.manager == (if was.manager == leaver.id { leaver.manager } else { was.manager })
+    and now.handoffs == was.handoffs.filter(handoff => handoff.stand_in != leaver.id)
+    and now.dotted_lines == was.dotted_lines.filter(line => line.lead != leaver.id)
 }

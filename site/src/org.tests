@@ -48,6 +48,24 @@ test "a record that makes no sense is refused" {
   expect refusal(ann, [project("Kite", lee), project("kite", bo)]) == :same_project
 }
 
+test "new details leave a person's time away, handoffs and dotted lines alone" {
+  var org = small_org()
+  org.apply(mia, :absence(none, away(1, 5)))
+  org.apply(mia, :handoff(none, hand_to(bo, 1, 5, cap: 200)))
+  org.apply(mia, project("Kite", lee))
+  org.apply(mia, :revise(Details { name: "Maya", title: "Buyer", manager: cleo, limit: 70 }))
+  expect org.person(mia) == Person {
+    id: mia,
+    name: "Maya",
+    title: "Buyer",
+    manager: cleo,
+    limit: 70,
+    absences: [away(1, 5)],
+    handoffs: [hand_to(bo, 1, 5, cap: 200)],
+    dotted_lines: [DottedLine { project: "Kite", lead: lee }],
+  }
+}
+
 test "when someone leaves, their reports move up and nothing points at them" {
   var org = small_org()
   org.apply(dev, :handoff(none, hand_to(mia, 1, 5)))
