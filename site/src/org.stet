@@ -1,14 +1,17 @@
 // An organization, and the ways to change it.
 import json { Json }
 import ./people { Absence, DottedLine, Handoff, Id, Limit, Person }
-import ./problems { Problem, problem_with }
+import ./problems { Problem, is_sound, problem_with }
 
 pub type Org { pub readonly people: List<Person> }
+  // The first of these is also run on a saved chart as it's read. The second is what it means.
   claim problem_with(@people) is none
+  claim is_sound(@people)
 
 pub Org is Json
 
 pub fn Org.of(take people: List<Person>) -> Org {
+  claim succeeds == is_sound(old people)
   claim if succeeds { result.people == old people }
 
   if problem_with(people) is some(problem) { fail problem }
@@ -77,7 +80,28 @@ pub fn Org.apply(edit self, id: Id, change: Change) {
   // An accepted change does just what it says, and leaves the rest of the chart alone.
   claim if succeeds { is_carried_out(old @people, id, change, @people) }
 
-  self = Org.of(match change {
+  // A change that leaves a sound chart is never refused.
+  claim every wanted: List<Person> {
+    if is_carried_out(old @people, id, change, wanted) and is_sound(wanted) { succeeds }
+  }
+
+  changed = @people_after(id, change)
+  prove every wanted: List<Person> {
+    if is_carried_out(@people, id, change, wanted) { wanted == changed }
+  } by {
+    has_one_outcome(@people, id, change, wanted, changed)
+  }
+
+  self = Org.of(changed)
+}
+
+fn Org.people_after(self, id: Id, change: Change) -> List<Person> {
+  claim if succeeds { is_carried_out(@people, id, change, result) }
+  claim if fails {
+    every wanted: List<Person> { not is_carried_out(@people, id, change, wanted) }
+  }
+
+  match change {
     :hire(Details { name, title, manager, limit }) =>
       copy @people + [Person { id, name, title, manager, limit }]
     :revise(Details { name, title, manager, limit }) =>
@@ -88,7 +112,7 @@ pub fn Org.apply(edit self, id: Id, change: Change) {
     :handoff(before, after) => @changing(id, it => exchange(edit it.handoffs, before, after))
     :dotted_line(before, after) =>
       @changing(id, it => exchange(edit it.dotted_lines, before, after))
-  })
+  }
 }
 
 fn Org.changing(self, id: Id, change: fn(edit Person)) -> List<Person> {
@@ -168,4 +192,14 @@ spec fn is_untied(was: Person, leaver: Person, now: Person) -> Bool {
     and now.manager == (if was.manager == leaver.id { leaver.manager } else { was.manager })
     and now.handoffs == was.handoffs.filter(handoff => handoff.stand_in != leaver.id)
     and now.dotted_lines == was.dotted_lines.filter(line => line.lead != leaver.id)
+}
+
+proof fn has_one_outcome(before: [Person], id: Id, change: Change, one: [Person], other: [Person]) {
+  require before.all_distinct(person => person.id)
+  require is_carried_out(before, id, change, one) and is_carried_out(before, id, change, other)
+
+  claim one == other
+
+  prove one.size == other.size
+  prove every at in 0..one.size { one[at] == other[at] } by { cases change }
 }

@@ -17,9 +17,18 @@ pub table Problem  | message: Str {
 }
 
 pub fn problem_with(people: [Person]) -> Problem? {
+  // Every chart that breaks a rule is refused, and no other is.
+  claim (result is none) == is_sound(people)
+
   if people.is_empty() { return :nobody }
   managers = Map.of(people, person => (person.id, person.manager))
   if managers.size != people.size { return :same_id }
+
+  prove every person in people {
+    climb(managers, person.id, people.size) == above(people, person.id, people.size)
+  } by {
+    climbs_agree(people, managers, person.id, people.size)
+  }
 
   for person in people {
     if problem_in_record(person) is some(problem) { return problem }
@@ -31,6 +40,8 @@ pub fn problem_with(people: [Person]) -> Problem? {
 }
 
 fn problem_in_record(person: Person) -> Problem? {
+  claim (result is none) == is_sound_record(person)
+
   projects = Set.of(person.dotted_lines.map(line => unicode.name_key(line.project)))
 
   if unicode.trim(person.name).is_empty() { return :no_name }
@@ -44,6 +55,13 @@ fn problem_in_record(person: Person) -> Problem? {
 }
 
 fn named_by(person: Person) -> List<Id> {
+  claim every id: Id {
+    result.has(id)
+      == (person.manager == id
+        or (any handoff in person.handoffs { handoff.stand_in == id })
+        or (any line in person.dotted_lines { line.lead == id }))
+  }
+
   var ids =
     person.handoffs.map(handoff => handoff.stand_in) + person.dotted_lines.map(line => line.lead)
   if person.manager is some(manager) { ids.push(manager) }
@@ -52,6 +70,8 @@ fn named_by(person: Person) -> List<Id> {
 
 // A climb that has more steps than there are people must be going in a circle.
 fn reaches_top(managers: Map<Id, Id?>, start: Id) -> Bool {
+  claim result == (climb(managers, start, managers.size) is none)
+
   var id = start
   for _ in 0..managers.size {
     some(manager) = (managers.get(id) else return true) else return true
@@ -71,4 +91,69 @@ fn any_overlap(spans: [Span]) -> Bool {
   }
 
   false
+}
+
+// The rest of this file says what a sound chart is. It's only used in proofs.
+pub spec fn is_sound(people: [Person]) -> Bool {
+  people.size > 0
+    and (every later in 0..people.size {
+      every earlier in 0..later { people[earlier].id != people[later].id }
+    })
+    and every person in people {
+      is_sound_record(person)
+        and names_only(people, person)
+        and above(people, person.id, people.size) is none
+    }
+}
+
+pub spec fn is_sound_record(person: Person) -> Bool {
+  Person { id, name, absences, handoffs, dotted_lines, .. } = person
+
+  not unicode.trim(name).is_empty()
+    and (every handoff in handoffs { handoff.stand_in != id })
+    and (every line in dotted_lines { line.lead != id and unicode.name_key(line.project) != "" })
+    and (every at, later in absences {
+      every earlier in absences[..at] { not earlier.days.overlaps(later.days) }
+    })
+    and (every at, later in handoffs {
+      every earlier in handoffs[..at] { not earlier.days.overlaps(later.days) }
+    })
+    and (every at, later in dotted_lines {
+      every earlier in dotted_lines[..at] {
+        unicode.name_key(earlier.project) != unicode.name_key(later.project)
+      }
+    })
+}
+
+pub spec fn is_among(people: [Person], id: Id) -> Bool {
+  any person in people { person.id == id }
+}
+
+pub spec fn names_only(people: [Person], person: Person) -> Bool {
+  (if person.manager is some(manager) { is_among(people, manager) } else { true })
+    and (every handoff in person.handoffs { is_among(people, handoff.stand_in) })
+    and (every line in person.dotted_lines { is_among(people, line.lead) })
+}
+
+// Who is this many levels above someone, if the reporting line is that long.
+pub spec fn above(people: [Person], id: Id, levels: Int) -> Id? {
+  if levels <= 0 { return id }
+  above(people, try people.first_where(person => person.id == id)?.manager, levels - 1)
+}
+
+spec fn climb(managers: Map<Id, Id?>, id: Id, levels: Int) -> Id? {
+  if levels <= 0 { return id }
+  climb(managers, try (try managers.get(id)), levels - 1)
+}
+
+proof fn climbs_agree(people: [Person], managers: Map<Id, Id?>, start: Id, levels: Int) {
+  require every id: Id {
+    (managers.get(id) else none) == people.first_where(person => person.id == id)?.manager
+  }
+
+  claim climb(managers, start, levels) == above(people, start, levels)
+
+  if levels > 0 and managers.get(start) is some(some(manager)) {
+    climbs_agree(people, managers, manager, levels - 1)
+  }
 }
