@@ -25,12 +25,15 @@ pub fn Attempt.approver(self) -> read Person { @stops[0].person }
 pub fn Attempt.last(self) -> read Stop { @stops[@stops.size - 1] }
 
 pub fn ask(org: Org, request: Request, approver: Id) -> Attempt {
+  require org.has(approver)
+
   claim result.approver().id == approver
   claim is_faithful(org, request, result)
   claim terminates
+  claim never panics
 
-  var stops = List<Stop>()
-  var stop = Stop { person: org.person(approver), limit: org.person(approver).limit }
+  owner = org.person(approver)
+  var stops = List<Stop>(), stop = Stop { person: owner, limit: owner.limit }
   loop {
     decreases org.people.count(person => not stops.any(earlier => earlier.person.id == person.id))
     invariant org.people.has(stop.person)

@@ -1,7 +1,7 @@
 // An organization, and the ways to change it.
 import json { Json }
 import ./people { Absence, DottedLine, Handoff, Id, Limit, Person }
-import ./problems { Problem, is_sound, problem_with }
+import ./problems { Problem, depth, is_sound, managers_are_higher, problem_with }
 
 pub type Org { pub readonly people: List<Person> }
   // The first of these is also run on a saved chart as it's read. The second is what it means.
@@ -27,8 +27,16 @@ pub fn Org.find(self, id: Id) -> read Person? {
   @people[try @people.find_where(person => person.id == id)]
 }
 
+pub fn Org.has(self, id: Id) -> Bool {
+  claim result == any person in @people { person.id == id }
+
+  @find(id) is not none
+}
+
 // This is for an id that came from the organization itself.
 pub fn Org.person(self, id: Id) -> read Person {
+  claim result.id == id and @people.has(result)
+
   @find(id) else panic("an organization names only its own people")
 }
 
@@ -40,11 +48,23 @@ pub fn Org.reports_of(self, id: Id) -> List<Person> {
 pub fn Org.managers_of(self, id: Id) -> List<Id> {
   claim result.first() == @person(id).manager
   claim every at in 0..result.size { result.get(at + 1) == @person(result[at]).manager }
+  claim every manager in result { @has(manager) }
 
+  // Nobody is above themselves, and the climb meets nobody twice.
+  claim not result.has(id) and result.all_distinct(manager => manager)
+  claim terminates
+
+  proof managers_are_higher(@people)
   var above = List<Id>(), next = @person(id).manager
   while next is some(manager) {
+    decreases depth(@people, above.last() else id)
     invariant (if above.is_empty() { next } else { above[0] }) == @person(id).manager
     invariant if above.last() is some(top) { next == @person(top).manager }
+    invariant if next is some(higher) {
+      @has(higher)
+        and depth(@people, higher) + above.size < depth(@people, id)
+        and every lower in above { depth(@people, higher) < depth(@people, lower) }
+    }
 
     above.push(manager)
     next = @person(manager).manager

@@ -157,3 +157,37 @@ proof fn climbs_agree(people: [Person], managers: Map<Id, Id?>, start: Id, level
     climbs_agree(people, managers, manager, levels - 1)
   }
 }
+
+// How many managers someone has.
+pub spec fn depth(people: [Person], id: Id) -> Int { depth_within(people, id, people.size) }
+
+spec fn depth_within(people: [Person], id: Id, levels: Int) -> Int {
+  claim 0 <= result <= max(levels, 0)
+
+  if levels <= 0 { return 0 }
+  manager = people.first_where(person => person.id == id)?.manager else return 0
+  1 + depth_within(people, manager, levels - 1)
+}
+
+// This is why reporting lines have no circles.
+pub proof fn managers_are_higher(people: [Person]) {
+  require is_sound(people)
+
+  claim every person in people {
+    if person.manager is some(manager) { depth(people, manager) < depth(people, person.id) }
+  } by {
+    one_level_up(people, person.id, people.size)
+  }
+}
+
+proof fn one_level_up(people: [Person], id: Id, levels: Int) {
+  require above(people, id, levels) is none
+
+  claim if people.first_where(person => person.id == id)?.manager is some(manager) {
+    depth_within(people, id, levels) == depth_within(people, manager, levels) + 1
+  }
+
+  if levels > 0 and people.first_where(person => person.id == id)?.manager is some(manager) {
+    one_level_up(people, manager, levels - 1)
+  }
+}

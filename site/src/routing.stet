@@ -22,13 +22,19 @@ pub fn Trail.signer(self) -> Id? {
 }
 
 pub fn project_lead(org: Org, request: Request) -> Id? {
-  spec lines = org.person(request.requester).dotted_lines
-  claim match result {
-    some(lead) => any line in lines { line.project == request.project and line.lead == lead }
-    none => every line in lines { line.project != request.project }
+  claim if org.find(request.requester) is some(Person { dotted_lines, .. }) {
+    match result {
+      some(lead) => any line in dotted_lines {
+        line.project == request.project and line.lead == lead
+      }
+      none => every line in dotted_lines { line.project != request.project }
+    }
   }
 
-  org.person(request.requester).lead_of(try request.project)
+  claim if result is some(lead) { org.has(lead) and lead != request.requester }
+
+  project = try request.project
+  org.person(request.requester).lead_of(project)
 }
 
 // The project's lead comes first, and then the requester's managers. Nobody is asked twice.
@@ -40,6 +46,8 @@ pub fn approvers(org: Org, request: Request) -> List<Id> {
     result == above
   }
 
+  claim result.all_distinct(id => id) and not result.has(request.requester)
+  claim every id in result { org.has(id) }
   claim every manager in above { result.has(manager) }
   claim every id in result { above.has(id) or project_lead(org, request) == id }
 
@@ -49,6 +57,12 @@ pub fn approvers(org: Org, request: Request) -> List<Id> {
 }
 
 pub fn route(org: Org, request: Request) -> Trail {
+  require org.has(request.requester)
+
+  // Anyone in the chart gets an answer.
+  claim terminates
+  claim never panics
+
   spec line = approvers(org, request)
   spec tried = result.attempts
 
@@ -93,6 +107,7 @@ pub fn route(org: Org, request: Request) -> Trail {
 
   var attempts = List<Attempt>()
   for approver in approvers(org, request) {
+    prove org.has(approver)
     attempt = ask(org, request, approver)
     attempts.push(attempt)
     if attempt.ending == :signs { break }
