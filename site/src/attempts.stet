@@ -3,6 +3,8 @@ import time { Date }
 import ./org { Org }
 import ./people { Dollars, Handoff, Id, Limit, Person }
 
+part proofs/attempts
+
 pub type Amount = Dollars where it > 0, "Enter an amount above zero."
 
 pub data Request { requester: Id, amount: Amount, day: Date, project: Text? = none }
@@ -104,5 +106,14 @@ pub spec fn ends_rightly(request: Request, attempt: Attempt) -> Bool {
     :over_limit => is_other and not is_away and request.amount > limit
     :uncovered => is_other and is_away and stand_in is none
     :circle => is_other and is_away and any stop in attempt.stops { stop.person.id == stand_in }
+  }
+}
+
+// Some chain of stand-ins that follows the rules leads from one of these approvers to a signature.
+pub spec fn can_be_signed(org: Org, request: Request, line: [Id]) -> Bool {
+  any attempt: Attempt {
+    attempt.ending == :signs
+      and line.has(attempt.approver().id)
+      and is_faithful(org, request, attempt)
   }
 }

@@ -33,6 +33,20 @@ test "a gap's bar lies under its days" {
   expect (bar.x - first.x).abs() < 1.0 and (bar.x + bar.width - last.x - last.width).abs() < 1.0
 }
 
+test "the strip follows the request's project, and agrees with the slip" {
+  tab = open_tab("/")
+  tab.type("Charged to", "Lighthouse")
+  expect tab.texts(css(".bar")) == ["Noor Haddad", "TR", "MB", "Noor Haddad"]
+  expect has_bar(tab, "signer", "Noor Haddad, Mar 8 – Mar 28")
+  expect tab.is_visible("Someone can sign every day")
+
+  // On Sam's own team, nobody can sign on this day.
+  tab.click("Thursday, March 18, 2027")
+  expect tab.texts(css(".signature")) == ["Noor Haddad"]
+  tab.click("Who’s away")
+  expect tab.texts(css(".lane b")) == ["Noor Haddad", "Priya Raman"]
+}
+
 test "a larger amount widens the gap" {
   tab = open_tab("/")
   tab.type("Amount", "40000")

@@ -1,9 +1,11 @@
 // Who could sign the same request on other days.
 import time { Date }
-import ./attempts { Request }
+import ./attempts { Attempt, Request, can_be_signed, is_faithful }
 import ./org { Org }
 import ./people { Id, Person, Span }
-import ./routing { route }
+import ./routing { approvers, route }
+
+part proofs/coverage
 
 pub const days_shown = 28
 
@@ -14,10 +16,22 @@ pub fn page_with(day: Date, today: Date) -> List<Date> {
 }
 
 pub fn signer_on(org: Org, request: Request, day: Date) -> Id? {
+  // The calendar names whom the slip would, if nothing but the request's date were changed.
+  claim result == route(org, moved_to(request, day)).signer()
+  claim (result is not none) == can_be_signed(org, moved_to(request, day), approvers(org, request))
+
   route(org, Request { ..request, day }).signer()
 }
 
+spec fn moved_to(request: Request, day: Date) -> Request { Request { ..request, day } }
+
 pub fn stuck_days(org: Org, request: Request, days: [Date]) -> List<Date> {
+  spec line = approvers(org, request)
+  claim every day in result { days.has(day) }
+  claim every day in days {
+    result.has(day) != can_be_signed(org, moved_to(request, day), line)
+  }
+
   days.filter(day => signer_on(org, request, day) is none)
 }
 
@@ -41,17 +55,61 @@ pub fn runs<T: Equal + Copy + Owned>(days: [Date], value_on: fn(Date) -> T) -> L
 // The first later day that has a signer. After the very next one, the answer can only change where
 // an absence or a handoff starts or stops, so those days are enough to search, however far off.
 pub fn next_chance(org: Org, request: Request) -> Date? {
-  var changes = Set.of([try request.day.plus_days(1)])
-  for person in org.people {
-    for span in person.absences.map(it => it.days) + person.handoffs.map(it => it.days) {
-      _ = changes.add(span.first)
-      if span.last.plus_days(1) is some(after) { _ = changes.add(after) }
+  require org.has(request.requester)
+
+  spec line = approvers(org, request)
+
+  // The day that's offered works.
+  claim if result is some(day) {
+    day > request.day and can_be_signed(org, moved_to(request, day), line)
+  }
+
+  // The wait is never longer than it has to be, and it's only hopeless if no later day works.
+  claim every day: Date {
+    if day > request.day and can_be_signed(org, moved_to(request, day), line) {
+      result is some(offered) and offered <= day
     }
   }
 
-  changes.keys()
-    .sorted()
-    .first_where(day => day > request.day and signer_on(org, request, day) is not none)
+  proof day_after(request.day)
+  tomorrow = try request.day.plus_days(1)
+  days = turning_days(org, tomorrow)
+  prove every day: Date {
+    if day > request.day and can_be_signed(org, moved_to(request, day), line) {
+      any turn in days {
+        tomorrow <= turn <= day and can_be_signed(org, moved_to(request, turn), line)
+      }
+    }
+  } by {
+    works_from_a_turn(org, request, line, days, tomorrow, day)
+  }
+
+  days.first_where(day => day > request.day and signer_on(org, request, day) is not none)
+}
+
+// Lists `start`, and each day when an absence or a handoff begins or has just ended, in order.
+fn turning_days(org: Org, start: Date) -> List<Date> {
+  claim result.has(start) and has_every_turn(org, result)
+  claim every at, later in result {
+    every earlier in result[..at] { earlier <= later }
+  }
+
+  turns = [start] + org.people.flat_map(turns_of)
+  days = Set.of(turns).keys().sorted()
+  prove every turn in turns { days.has(turn) }
+  prove every person in org.people {
+    every turn in turns_of(person) { days.has(turn) }
+  }
+
+  days
+}
+
+fn turns_of(person: Person) -> List<Date> {
+  claim every absence in person.absences { has_turns_of(absence.days, result) }
+  claim every handoff in person.handoffs { has_turns_of(handoff.days, result) }
+
+  spans = person.absences.map(it => it.days) + person.handoffs.map(it => it.days)
+  spans.map(span => span.first) + spans.filter_map(span => span.last.plus_days(1))
 }
 
 // Everyone whom the request would find away, on any of these days.

@@ -1,5 +1,5 @@
 import ./attempts { Amount }
-import ./helpers { march }
+import ./helpers { ann, away, bo, cleo, dev, hand_to, march, mia, small_org }
 import ./sample
 
 test "a page has four whole weeks, before today as well as after" {
@@ -24,4 +24,14 @@ test "the next chance is the one that trying every day finds" {
         == later.first_where(day => signer_on(org, request, day) is not none)
     }
   }
+}
+
+test "the next chance may be the start of a handoff, in the middle of an absence" {
+  var org = small_org()
+  for id in [mia, dev, cleo] { org.apply(id, :absence(none, away(1, 20))) }
+  org.apply(mia, :handoff(none, hand_to(bo, 10, 12, cap: 200)))
+  request = Request { requester: ann, amount: 200, day: march(2) }
+  expect next_chance(org, request) == march(10)
+  expect next_chance(org, Request { ..request, amount: 200.01 }) == march(21)
+  expect next_chance(org, Request { ..request, day: march(12) }) == march(21)
 }

@@ -1,5 +1,5 @@
 // Takes a request from one approver to the next, until someone can sign it.
-import ./attempts { Attempt, Request, Stop, ask, is_faithful }
+import ./attempts { Attempt, Request, Stop, ask, can_be_signed, is_faithful, no_other_way }
 import ./org { Org }
 import ./people { Id, Person }
 
@@ -103,6 +103,11 @@ pub fn route(org: Org, request: Request) -> Trail {
         or org.person(id).is_away(request.day)
         or org.person(id).limit < request.amount
     }
+  }
+
+  // Nor is it left waiting while any of their stand-ins could sign it.
+  claim (result.signer() is not none) == can_be_signed(org, request, line) by {
+    no_other_way(org, request, tried)
   }
 
   var attempts = List<Attempt>()
