@@ -1,19 +1,7 @@
-import test_tabs { BrowserTab, css, open_tab }
-import ./page_helpers { center_on, signature }
+import test_tabs { css, open_tab }
+import ./page_helpers { center_on, open_form, signature, type_days }
 
 with test_tabs
-
-fn open_form(name: Str, button: Str) -> BrowserTab {
-  tab = open_tab("/")
-  center_on(tab, name)
-  tab.click(button)
-  tab
-}
-
-fn type_days(tab: BrowserTab, first: Int, last: Int) {
-  tab.type("First day", "2027-03-{first.zero_pad(2)}")
-  tab.type("Last day", "2027-03-{last.zero_pad(2)}")
-}
 
 test "time away and its stand-in are added, and undone, as one step" {
   tab = open_form("Wen", "Add time away")

@@ -1,8 +1,30 @@
-import test_tabs { BrowserTab, css }
+import test_tabs { BrowserTab, css, open_tab }
+import ./chart_file
+import ./people { Person }
 
 pub fn signature(tab: BrowserTab) -> Text { tab.texts(css(".signature")).join("") }
 
 pub fn center_on(tab: BrowserTab, name: Str) {
   tab.type("Find someone", name)
   tab.press("enter")
+}
+
+pub fn open_form(name: Str, button: Str) -> BrowserTab {
+  tab = open_tab("/")
+  center_on(tab, name)
+  tab.click(button)
+  tab
+}
+
+pub fn type_days(tab: BrowserTab, first: Int, last: Int) {
+  tab.type("First day", "2027-03-{first.zero_pad(2)}")
+  tab.type("Last day", "2027-03-{last.zero_pad(2)}")
+}
+
+// Reads the whole chart back, by downloading it.
+pub fn people_in(tab: BrowserTab) -> List<Person> {
+  tab.click("More")
+  tab.click("Download this chart")
+  files = tab.downloads()
+  chart_file.parse(files[files.size - 1].body.utf8_lossy()).people
 }
