@@ -1,4 +1,4 @@
-// Each test here compares the whole chart after a form is saved, so nothing else can have changed.
+// These read the chart back after a form is saved, to see what changed and what didn't.
 import test_tabs
 import ./helpers { days, march }
 import ./page_helpers { open_form, people_in, type_days }
@@ -120,4 +120,31 @@ test "deleting a handoff leaves the person's other ones" {
   var expected = sample_people()
   _ = expected[priya].handoffs.remove(1)
   expect people_in(tab) == expected
+}
+
+test "a form that was left open can't bring back a cap that another tab has lowered" {
+  (left, right) = (open_form("Helena", capped_handoff), open_form("Helena", capped_handoff))
+  right.type("Cap", "100")
+  right.click("Save")
+  type_days(left, 17, 18)
+  left.click("Save")
+  expect left.is_visible("This has changed since you opened it. Cancel, and look at it again.")
+  expect people_in(right)[helena].handoffs
+    == [Handoff { stand_in: ingrid, days: days(20, 21), cap: 100 }]
+}
+
+test "a form that was left open can't bring back a limit that another tab has lowered" {
+  (left, right) = (open_form("Helena", "Edit"), open_form("Helena", "Edit"))
+  right.type("Spending limit", "100")
+  right.click("Save")
+  left.type("Title", "Founder")
+  left.click("Save")
+  expect right.is_visible("May approve up to $100")
+
+  left.click("Cancel")
+  left.click("Edit")
+  left.type("Title", "Founder")
+  left.click("Save")
+  expect people_in(right)[helena]
+    == Person { ..sample_people()[helena], title: "Founder", limit: 100 }
 }

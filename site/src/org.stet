@@ -83,10 +83,16 @@ pub fn Org.unused_id(self) -> Id {
 
 pub data Details { name: Text, title: Text, manager: Id?, limit: Limit }
 
+pub fn Details.of(person: Person) -> Details {
+  Details { name: person.name, title: person.title, manager: person.manager, limit: person.limit }
+}
+
+// `before` is what the editor saw, and the change is refused if the chart no longer has that.
+// Otherwise a form that was left open could bring back a limit that another tab has lowered.
 // In the last three, an entry is added if there's no `before`, and removed if there's no `after`.
 pub type Change =
   | hire(Details)
-  | revise(Details)
+  | revise(before: Details, after: Details)
   | take_on(report: Id)
   | remove
   | absence(before: Absence?, after: Absence?)
@@ -124,8 +130,10 @@ fn Org.people_after(self, id: Id, change: Change) -> List<Person> {
   match change {
     :hire(Details { name, title, manager, limit }) =>
       copy @people + [Person { id, name, title, manager, limit }]
-    :revise(Details { name, title, manager, limit }) =>
-      @changing(id, it => it = Person { ..it, name, title, manager, limit })
+    :revise(before, Details { name, title, manager, limit }) => @changing(id, it => {
+      if Details.of(it) != before { fail Problem.out_of_date }
+      it = Person { ..it, name, title, manager, limit }
+    })
     :take_on(report) => @changing(report, it => it.manager = id)
     :remove => @without(id)
     :absence(before, after) => @changing(id, it => exchange(edit it.absences, before, after))
@@ -135,7 +143,7 @@ fn Org.people_after(self, id: Id, change: Change) -> List<Person> {
   }
 }
 
-fn Org.changing(self, id: Id, change: fn(edit Person)) -> List<Person> {
+fn Org.changing(self, id: Id, change: fn(edit Person) fails Problem) -> List<Person> {
   at = @people.find_where(person => person.id == id) else fail Problem.unknown_person
   var changed = copy @people
   change(edit changed[at])
@@ -156,6 +164,7 @@ fn Org.without(self, id: Id) -> List<Person> {
 }
 
 fn exchange<T: Equal + Copy + Owned>(edit items: List<T>, before: T?, after: T?) {
+  if before is some(seen) and not items.has(seen) { fail Problem.out_of_date }
   items.retain(item => before != item)
   if after is some(item) { items.push(item) }
 }
@@ -184,8 +193,10 @@ spec fn is_carried_out(before: [Person], id: Id, change: Change, after: [Person]
 
 spec fn is_edited(was: Person, id: Id, change: Change, now: Person) -> Bool {
   match change {
-    :revise(Details { name, title, manager, limit }) => now
-      == Person { ..was, name, title, manager, limit }
+    :revise(seen, Details { name, title, manager, limit }) => {
+      current = Details { name: was.name, title: was.title, manager: was.manager, limit: was.limit }
+      seen == current and now == Person { ..was, name, title, manager, limit }
+    }
     :take_on(_) => now == Person { ..was, manager: id }
     :absence(before, after) => now == Person { ..was, absences: now.absences }
       and is_exchanged(was.absences, before, after, now.absences)
@@ -198,6 +209,7 @@ spec fn is_edited(was: Person, id: Id, change: Change, now: Person) -> Bool {
 }
 
 spec fn is_exchanged<T: Equal + Copy + Owned>(was: [T], before: T?, after: T?, now: [T]) -> Bool {
+  if before is some(seen) and not was.has(seen) { return false }
   kept = was.filter(item => before != item)
   if after is some(item) { now == kept + [item] } else { now == kept }
 }

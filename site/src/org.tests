@@ -4,6 +4,8 @@ fn under(manager: Id?, name: Str = "New") -> Details {
   Details { name, title: "", manager, limit: 0 }
 }
 
+fn details_of(id: Id) -> Details { Details.of(small_org().person(id)) }
+
 fn project(name: Str, lead: Id) -> Change { :dotted_line(none, DottedLine { project: name, lead }) }
 
 fn refusal(id: Id, changes: [Change]) -> Problem? {
@@ -21,9 +23,9 @@ test "managers are listed from the nearest to the top" {
 }
 
 test "reporting lines can't go in a circle" {
-  expect refusal(dev, [:revise(under(each(dev, mia, ann)))]) == :own_manager
-  expect refusal(ann, [:revise(under(bo))]) is none
-  expect refusal(ann, [:revise(under(none))]) is none
+  expect refusal(dev, [:revise(details_of(dev), under(each(dev, mia, ann)))]) == :own_manager
+  expect refusal(ann, [:revise(details_of(ann), under(bo))]) is none
+  expect refusal(ann, [:revise(details_of(ann), under(none))]) is none
 }
 
 test "absences and handoffs may touch, but not overlap" {
@@ -38,7 +40,7 @@ test "absences and handoffs may touch, but not overlap" {
 test "a record that makes no sense is refused" {
   expect refusal(mia, [:handoff(none, hand_to(mia, 1, 5))]) == :own_stand_in
   expect refusal(mia, [:handoff(none, hand_to(99, 1, 5))]) == :unknown_person
-  expect refusal(mia, [:revise(under(99))]) == :unknown_person
+  expect refusal(mia, [:revise(details_of(mia), under(99))]) == :unknown_person
   expect refusal(mia, [project("Kite", 99)]) == :unknown_person
   expect refusal(99, [:remove]) == :unknown_person
   expect refusal(mia, [:hire(under(dev))]) == :same_id
@@ -48,12 +50,28 @@ test "a record that makes no sense is refused" {
   expect refusal(ann, [project("Kite", lee), project("kite", bo)]) == :same_project
 }
 
+test "a change to something that's no longer there is refused" {
+  change: Change = each(
+    :revise(Details { ..details_of(mia), limit: 5 }, under(dev)),
+    :handoff(hand_to(bo, 1, 5), hand_to(bo, 6, 9)),
+    :absence(away(1, 5), none),
+    :dotted_line(DottedLine { project: "Kite", lead: lee }, none),
+  )
+  expect refusal(mia, [change]) == :out_of_date
+}
+
 test "new details leave a person's time away, handoffs and dotted lines alone" {
   var org = small_org()
   org.apply(mia, :absence(none, away(1, 5)))
   org.apply(mia, :handoff(none, hand_to(bo, 1, 5, cap: 200)))
   org.apply(mia, project("Kite", lee))
-  org.apply(mia, :revise(Details { name: "Maya", title: "Buyer", manager: cleo, limit: 70 }))
+  org.apply(mia, :revise(details_of(mia), Details {
+    name: "Maya",
+    title: "Buyer",
+    manager: cleo,
+    limit: 70,
+  }))
+
   expect org.person(mia) == Person {
     id: mia,
     name: "Maya",

@@ -8,6 +8,7 @@ import ./people { Id, Limit, Person }
 // Edits `existing`, or else adds someone. The form starts out with them reporting to `under`.
 // Someone new becomes the manager of `above`.
 pub view PersonForm(existing: Person?, under: Id?, above: Id? = none, on.close) {
+  var opened_on = existing.map(person => Details.of(person))
   var name = existing?.name else ""
   var title = existing?.title else ""
   var manager = under
@@ -24,7 +25,7 @@ pub view PersonForm(existing: Person?, under: Id?, above: Id? = none, on.close) 
       limit: most,
     }
 
-    if existing is not none { return :ready([:revise(details)]) }
+    if @opened_on is some(before) { return :ready([:revise(before, details)]) }
     report = above else return :ready([:hire(details)])
     :ready([:hire(details), :take_on(report)])
   }

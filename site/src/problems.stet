@@ -1,4 +1,4 @@
-// What stops a list of people from being an organization.
+// What stops a list of people from being an organization, or a change from being made.
 import unicode
 import ./people { Id, Person, Span }
 
@@ -14,6 +14,7 @@ pub table Problem  | message: Str {
   handoffs_overlap | "Two handoffs from one person can’t share a day."
   no_project       | "A dotted line needs the name of its project."
   same_project     | "A person can have only one dotted line for each project."
+  out_of_date      | "This has changed since you opened it. Cancel, and look at it again."
 }
 
 pub fn problem_with(people: [Person]) -> Problem? {
