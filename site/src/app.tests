@@ -1,8 +1,8 @@
-import json
 import test_tabs { BrowserTab, css, open_tab }
 import ./helpers { away, hand_to }
+import ./model { Desk, Question }
 import ./org { Org }
-import ./page_helpers { center_on, signature }
+import ./page_helpers { center_on, open_on, signature }
 import ./people { Dollars, Person }
 
 with test_tabs
@@ -26,11 +26,7 @@ fn open_large_company() -> BrowserTab {
     person
   })
 
-  tab = open_tab("/")
-  tab.store(:local, "organization", "\{\"org\":{json.encode(Org.of(staff))}}")
-  tab.store(:local, "requester", "123")
-  tab.reload()
-  tab
+  open_on(Org.of(staff), 123)
 }
 
 test "a company of a thousand gets out of a circle of ten" {
@@ -50,6 +46,39 @@ test "the page fits a phone, even with long names" {
   expect not tab.overflows_horizontally(css("html"))
   tab.click("Everyone")
   expect not tab.overflows_horizontally(css("html"))
+}
+
+test "the slip, the trail, the chart, the calendar and the table agree with a plain model" (
+  desks: [Desk; 5],
+  question: Question,
+) {
+  set_time_limit(120s)
+  tab = open_on(model.org_of(desks), question.requester)
+  tab.type("Amount", "0.0{question.cents}")
+  if question.is_for_project and desks[question.requester].lead != question.requester {
+    tab.type("Charged to", model.project)
+  }
+
+  tab.type("Date", "2027-03-0{question.day}")
+  signer = model.signer_on(desks, question, question.day)
+  signers: List<Text> = if signer is some(seat) { ["P{seat}"] } else { [] }
+  expect signature(tab) == (signers.first() else "Nobody can sign")
+  expect tab.texts(css(".trail li:has(.signs) .who")) == signers
+  expect Set.of(tab.texts(css(".person.signer b"))) == Set.of(signers)
+  expect tab.count(css(".day.stuck[aria-pressed=true]")) == 1 - signers.size
+
+  // The table ignores the project.
+  tab.click("Everyone")
+  names = tab.texts(css("tbody b"))
+  cells = tab.texts(css("tbody td:not(:first-child)"))
+  for requester in 0..5 {
+    own = Question { ..question, requester, is_for_project: false }
+    row = names.find("P{requester}") else panic("everyone has a row")
+    stuck = List.filled_by(28, at => at + 1).count(day => model.signer_on(desks, own, day) is none)
+    expect cells[4 * row + 2]
+      == (model.signer_on(desks, own, question.day).map(it => "P{it}") else "Nobody")
+    expect cells[4 * row + 3] == "{stuck}"
+  }
 }
 
 test "clicking and typing at random breaks nothing" {

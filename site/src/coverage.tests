@@ -1,5 +1,6 @@
 import ./attempts { Amount }
 import ./helpers { ann, away, bo, cleo, dev, hand_to, march, mia, small_org }
+import ./model { Desk }
 import ./sample
 
 test "a page has four whole weeks, before today as well as after" {
@@ -34,4 +35,25 @@ test "the next chance may be the start of a handoff, in the middle of an absence
   expect next_chance(org, request) == march(10)
   expect next_chance(org, Request { ..request, amount: 200.01 }) == march(21)
   expect next_chance(org, Request { ..request, day: march(12) }) == march(21)
+}
+
+test "the next chance is the one that a plain model finds" (desks: [Desk; 5]) {
+  org = model.org_of(desks)
+  for question in model.all_questions() {
+    // Nobody is away after the third, so the fourth is as good as any later day.
+    expected = [2, 3, 4].first_where(
+      day => day > question.day and model.signer_on(desks, question, day) is not none
+    )
+    expect next_chance(org, question.request()) == expected.map(march)
+  }
+}
+
+type Values = List<Bool> where it.size <= 28
+
+test "runs give back each day's value in order, and neighbors differ" (values: Values) {
+  days = List.filled_by(values.size, at => march(at + 1))
+  found = runs(days, day => values[day.day - 1])
+  expect found.flat_map(run => run.days.first.through(run.days.last).map(day => (day, run.value)))
+    == days.map(day => (day, values[day.day - 1]))
+  for at in 1..found.size { expect found[at - 1].value != found[at].value }
 }

@@ -1,12 +1,22 @@
+import json
 import test_tabs { BrowserTab, css, open_tab }
 import ./chart_file
-import ./people { Person }
+import ./org { Org }
+import ./people { Id, Person }
 
 pub fn signature(tab: BrowserTab) -> Text { tab.texts(css(".signature")).join("") }
 
 pub fn center_on(tab: BrowserTab, name: Str) {
   tab.type("Find someone", name)
   tab.press("enter")
+}
+
+pub fn open_on(org: Org, requester: Id) -> BrowserTab {
+  tab = open_tab("/")
+  tab.store(:local, "organization", "\{\"org\":{json.encode(org)}}")
+  tab.store(:local, "requester", "{requester}")
+  tab.reload()
+  tab
 }
 
 pub fn open_form(name: Str, button: Str) -> BrowserTab {

@@ -1,6 +1,7 @@
 import ./attempts { Amount }
 import ./helpers { ann, away, bo, cleo, dev, hand_to, lee, march, mia, small_org }
-import ./people { Dollars, DottedLine, Limit }
+import ./model { Desk }
+import ./people { DottedLine }
 
 fn asks(requester: Id, amount: Amount, project: Text? = none) -> Request {
   Request { requester, amount, day: march(7), project }
@@ -48,59 +49,9 @@ test "a project's request goes to its lead first, who isn't asked again as a man
   expect approvers(org, asks(ann, 10, project: "Reef")) == [dev, mia, cleo]
 }
 
-// The model has few people, days and sums, so that ties and circles are common.
-type Seat = Int where 0 <= it <= 4
-type Day = Int where 1 <= it <= 3
-type Cents = Int where 0 <= it <= 3
-data Cover { stand_in: Seat, from: Day, to: Day, cap: Cents? }
-data Desk { boss: Seat, limit: Cents, is_away: Bool, cover: Cover }
-
-fn person_at(seat: Int, desk: Desk) -> Person {
-  Cover { stand_in, from, to, cap } = desk.cover
-  var person = Person { id: seat, name: "P{seat}", limit: Dollars.units(desk.limit) }
-  if seat > 0 { person.manager = desk.boss % seat }
-  if desk.is_away { person.absences.push(away(1, 3)) }
-  if stand_in != seat {
-    person.handoffs.push(
-      hand_to(
-        stand_in,
-        min(from, to),
-        max(from, to),
-        cap: cap.map(cents => Limit(Dollars.units(cents))),
-      )
-    )
-  }
-
-  person
-}
-
-// This notices no circles and carries no limit along. It just gives up after ten desks.
-fn model_signer(desks: [Desk], requester: Int, cents: Int, day: Int) -> Int? {
-  var approver = requester
-  while approver > 0 {
-    approver = desks[approver].boss % approver
-    var seat = approver
-    for _ in 0..10 {
-      Desk { limit, is_away, cover, .. } = desks[seat]
-      if seat == requester or cents > limit { break }
-      if not is_away { return seat }
-      if day < min(cover.from, cover.to) or day > max(cover.from, cover.to) { break }
-      if cents > (cover.cap else cents) { break }
-      seat = cover.stand_in
-    }
-  }
-
-  none
-}
-
 test "the signer is the one that a plain model finds" (desks: [Desk; 5]) {
-  org = Org.of(List.filled_by(5, seat => person_at(seat, desks[seat])))
-  for requester in 0..5 {
-    for cents in 1..=3 {
-      for day in 1..=3 {
-        request = Request { requester, amount: Dollars.units(cents), day: march(day) }
-        expect route(org, request).signer() == model_signer(desks, requester, cents, day)
-      }
-    }
+  org = model.org_of(desks)
+  for question in model.all_questions() {
+    expect route(org, question.request()).signer() == model.signer_on(desks, question, question.day)
   }
 }

@@ -1,0 +1,101 @@
+// A plain model of who signs, and the small charts that it's tried on. They have few people, days
+// and sums, so that ties and circles are common.
+import ./attempts { Request }
+import ./helpers { away, hand_to, march }
+import ./org { Org }
+import ./people { Dollars, DottedLine, Limit, Person }
+
+pub const project = "Kite"
+
+pub type Seat = Int where 0 <= it <= 4
+pub type Day = Int where 1 <= it <= 3
+pub type Cents = Int where 0 <= it <= 3
+pub type Price = Int where 1 <= it <= 3
+pub data Cover { stand_in: Seat, from: Day, to: Day, cap: Cents? }
+pub data Desk { boss: Seat, lead: Seat, limit: Cents, is_away: [Bool; 3], cover: Cover }
+pub data Question { requester: Seat, cents: Price, day: Day, is_for_project: Bool }
+
+pub fn Question.request(self) -> Request {
+  Request {
+    requester: @requester,
+    amount: Dollars.units(@cents),
+    day: march(@day),
+    project: if @is_for_project { project } else { none },
+  }
+}
+
+pub fn all_questions() -> List<Question> {
+  var questions = List<Question>()
+  for requester in 0..5 {
+    for cents in 1..=3 {
+      for day in 1..=3 {
+        for is_for_project in [false, true] {
+          questions.push(Question { requester, cents, day, is_for_project })
+        }
+      }
+    }
+  }
+
+  questions
+}
+
+pub fn org_of(desks: [Desk]) -> Org {
+  Org.of(List.filled_by(desks.size, seat => person_at(seat, desks[seat])))
+}
+
+fn person_at(seat: Int, desk: Desk) -> Person {
+  Cover { stand_in, from, to, cap } = desk.cover
+  var person = Person { id: seat, name: "P{seat}", limit: Dollars.units(desk.limit) }
+  if seat > 0 { person.manager = desk.boss % seat }
+  if desk.lead != seat {
+    person.dotted_lines.push(DottedLine { project, lead: desk.lead })
+  }
+
+  for day in 1..=3 {
+    if desk.is_away[day - 1] { person.absences.push(away(day, day)) }
+  }
+
+  if stand_in != seat {
+    person.handoffs.push(
+      hand_to(
+        stand_in,
+        min(from, to),
+        max(from, to),
+        cap: cap.map(cents => Limit(Dollars.units(cents))),
+      )
+    )
+  }
+
+  person
+}
+
+pub fn signer_on(desks: [Desk], question: Question, day: Int) -> Int? {
+  var approver: Int = question.requester
+  if question.is_for_project
+      and signer_for(desks, question, day, desks[approver].lead) is some(seat) {
+    return seat
+  }
+
+  while approver > 0 {
+    approver = desks[approver].boss % approver
+    if signer_for(desks, question, day, approver) is some(seat) { return seat }
+  }
+
+  none
+}
+
+// This notices no circles and carries no limit along. It just gives up after ten desks.
+fn signer_for(desks: [Desk], question: Question, day: Int, approver: Int) -> Int? {
+  Question { requester, cents, .. } = question
+  var seat = approver
+  for _ in 0..10 {
+    Desk { limit, is_away, cover, .. } = desks[seat]
+    if seat == requester or cents > limit { break }
+    if day > 3 or not is_away[day - 1] { return seat }
+    if day < min(cover.from, cover.to) or day > max(cover.from, cover.to) { break }
+    if cents > (cover.cap else cents) { break }
+    seat = cover.stand_in
+  }
+
+  none
+}
