@@ -62,6 +62,10 @@ pub fn ask(org: Org, request: Request, approver: Id) -> Attempt {
 
 // A stand-in gets the lowest of the limit so far, the handoff's cap and their own limit.
 pub fn handed_on(limit: Limit, handoff: Handoff, stand_in: Person) -> Limit {
+  // The cards and forms show this too, so it has to hold outside a search as well.
+  claim result <= limit and result <= stand_in.limit and result <= (handoff.cap else result)
+  claim result == limit or result == stand_in.limit or result == handoff.cap
+
   min(min(limit, stand_in.limit), handoff.cap else limit)
 }
 

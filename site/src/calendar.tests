@@ -1,4 +1,5 @@
 import test_tabs { BrowserTab, css, open_tab }
+import ./page_helpers { open_form, type_days }
 
 with test_tabs
 
@@ -92,4 +93,12 @@ test "the lanes show who is away, and who covers for them" {
   expect has_bar(tab, "uncovered", "Nobody, Mar 17 – Mar 20")
   tab.click("Four weeks later")
   expect tab.texts(css(".lane")) == ["The request finds nobody away on these days."]
+}
+
+test "a lane shows a handoff only while its owner is away" {
+  tab = open_form("Tomás", "Edit Training, Feb 28 – Mar 3")
+  type_days(tab, 1, 2)
+  tab.click("Save")
+  tab.click("Who’s away")
+  expect has_bar(tab, "covered", "Wen Zhao, Mar 1 – Mar 2")
 }

@@ -22,6 +22,11 @@ test "a new handoff closes the days of a gap that it covers" {
   expect tab.is_visible("Nobody can sign Mar 17 and Mar 19")
 }
 
+test "a stand-in with a higher limit is shown only the limit that they borrow" {
+  tab = open_form("Priya", "Edit Wen Zhao, Mar 9 – Mar 13, up to $5,000")
+  expect tab.texts(css(".effect"))[0].starts_with("Wen Zhao could sign up to $5,000.")
+}
+
 test "a form says what's wrong, and keeps what was typed" {
   tab = open_form("Priya", "Add a handoff")
   tab.click("Save")

@@ -37,6 +37,16 @@ test "changing one field of a handoff keeps the others, including its cap" {
   expect people_in(tab) == expected
 }
 
+test "a handoff keeps its own dates, though its owner is away for longer" {
+  tab = open_form("Priya", "Edit Wen Zhao, Mar 9 – Mar 13, up to $5,000")
+  tab.type("Cap", "100")
+  tab.click("Save")
+
+  var expected = sample_people()
+  expected[priya].handoffs[2].cap = 100
+  expect people_in(tab) == expected
+}
+
 test "changing one field of an absence keeps the others, and the handoffs" {
   tab = open_form("Helena", "Edit Travel, Mar 17 – Mar 21")
   (field, typed, now) = each(

@@ -1,4 +1,4 @@
-import ./helpers { march, mia, small_org }
+import ./helpers { hand_to, lee, march, mia, small_org }
 import ./org { Details }
 import ./sample
 
@@ -64,4 +64,18 @@ test "a stand-in's own chart shows whom they're covering for that day" {
     else panic("Wen is in the sample")
   expect ties(sample_chart(wen, 1), :handoff) == ["Tomás Reyes > Wen Zhao"]
   expect ties(sample_chart(wen, 4), :handoff).is_empty()
+}
+
+test "a next stand-in has the borrowed limit, and goes once the handoff has ended" {
+  var org = small_org()
+  org.apply(mia, :handoff(none, hand_to(lee, 5, 9)))
+  limits = [4, 9, 10].map(
+    day => chart_around(org, org.person(mia), march(day)).cards
+      .filter(card => card.part is :reserve(_))
+      .map(card => card.limit.units / 100)
+  )
+  expect limits == [[1_000], [1_000], []]
+
+  // Mia is in, so Lee isn't covering for her.
+  expect ties(chart_around(org, org.person(lee), march(7)), :handoff).is_empty()
 }
