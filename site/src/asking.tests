@@ -57,6 +57,14 @@ test "a project's request follows the dotted line" {
   expect tab.texts(css(".signature")) == ["Wen Zhao"]
 }
 
+test "another requester starts on their own team, even if they're on the same project" {
+  tab = open_tab("/")
+  tab.type("Charged to", "Lighthouse")
+  tab.type("Who’s asking", "Felix")
+  tab.press("enter")
+  expect tab.value("Charged to") == "" and tab.texts(css(".signature")) == ["Wen Zhao"]
+}
+
 test "no answer is left standing beside an amount or a date that can't be read" {
   tab = open_tab("/")
   (field, text) =

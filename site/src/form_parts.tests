@@ -109,6 +109,18 @@ test "a stand-in who's chosen with new time away gets just those days" {
   expect people_in(tab) == expected
 }
 
+test "time away isn't saved if the handoff that comes with it is refused" {
+  tab = open_form("Helena", "Delete Travel, Mar 17 – Mar 21")
+  before = people_in(tab)
+  tab.click("Add time away")
+  type_days(tab, 21, 22)
+  tab.type("Stand-in for these days", "Sam Okafor, Senior designer")
+  tab.click("Save")
+  expect tab.is_visible("Two handoffs from one person can’t share a day.")
+  tab.click("Cancel")
+  expect people_in(tab) == before
+}
+
 test "someone new can approve nothing until they're given a limit" {
   tab = open_form("Helena", "Add a report")
   tab.type("Name", "Ola")

@@ -1,5 +1,5 @@
 import json
-import test_tabs { BrowserTab, css, open_tab }
+import test_tabs { BrowserTab, css, open_blank_tab, open_tab }
 import ./chart_file
 import ./org { Org }
 import ./people { Id, Person }
@@ -12,10 +12,10 @@ pub fn center_on(tab: BrowserTab, name: Str) {
 }
 
 pub fn open_on(org: Org, requester: Id) -> BrowserTab {
-  tab = open_tab("/")
+  tab = open_blank_tab()
   tab.store(:local, "organization", "\{\"org\":{json.encode(org)}}")
   tab.store(:local, "requester", "{requester}")
-  tab.reload()
+  tab.visit("/")
   tab
 }
 

@@ -58,7 +58,7 @@ test "a canceled form leaves nothing behind" {
   tab.click("Edit")
   expect tab.value("Name") == "Sam Okafor"
   tab.click("Save")
-  expect tab.is_disabled("Undo")
+  expect tab.is_disabled("Undo") and tab.is_visible("Try a case")
 }
 
 test "removing a manager moves her reports up" {
@@ -68,6 +68,22 @@ test "removing a manager moves her reports up" {
   expect tab.has_text(css("dialog"), "Their 2 reports will move to Marcus Bell.")
   tab.click("Remove them")
   expect tab.texts(css(".trail .who")) == ["Marcus Bell"]
+}
+
+test "nobody is removed if the question is canceled" {
+  tab = open_tab("/")
+  tab.click("Remove")
+  tab.click("Cancel")
+  expect tab.is_visible("for Sam Okafor") and tab.is_disabled("Undo")
+}
+
+test "someone new doesn't inherit the request of a requester who left" {
+  tab = open_tab("/")
+  dismiss(tab, "Sam")
+  tab.click("Add a report")
+  tab.type("Name", "Ola")
+  tab.click("Save")
+  expect tab.is_visible("Around Ola on Mar 1") and tab.is_visible("for Helena Voss")
 }
 
 test "two tabs keep each other's edits, even with a form open" {
