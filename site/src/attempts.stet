@@ -41,7 +41,19 @@ pub fn ask(org: Org, request: Request, approver: Id) -> Attempt {
     invariant org.people.has(stop.person)
     invariant every earlier in stops { earlier.person.id != stop.person.id }
 
+    // The stops so far follow the rules, and `stop` is the one that comes next.
+    invariant is_chain(org, request, stops)
+      and org.find(stop.person.id) == stop.person
+      and (every earlier in stops { stop.limit <= earlier.limit })
+      and match stops.last() {
+        some(previous) => is_handed_on(request, previous, stop)
+        none => stop.limit == stop.person.limit
+      }
+
     stops.push(stop)
+
+    // Every way out of the loop needs this.
+    prove is_chain(org, request, stops)
     if stop.person.id == request.requester { return Attempt { stops, ending: :own_request } }
     if not stop.person.is_away(request.day) {
       return Attempt {

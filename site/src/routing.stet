@@ -94,6 +94,12 @@ pub fn route(org: Org, request: Request) -> Trail {
   claim if result.signing() is some(Attempt { stops, .. }) {
     line.has(stops[0].person.id)
       and every at in 1..stops.size { may_pass(request, stops[at - 1].person, stops[at].person.id) }
+  } by {
+    // Limits only fall along a chain, so what's signed is within each stop's.
+    if result.signing() is some(signed) {
+      prove is_faithful(org, request, signed)
+        and every stop in signed.stops { request.amount <= stop.limit }
+    }
   }
 
   // A request is never left waiting while one of its approvers is in and could sign it.
