@@ -112,6 +112,8 @@ pub fn Org.apply(edit self, id: Id, change: Change) {
   }
 
   changed = @people_after(id, change)
+
+  // A change has only one right outcome, so if that's sound, this is too.
   prove every wanted: List<Person> {
     if is_carried_out(@people, id, change, wanted) { wanted == changed }
   } by {

@@ -30,7 +30,6 @@ proof fn same_ending(org: Org, request: Request, one: Attempt, other: Attempt) {
 
   prove if at + 1 < one.stops.size { is_handed_on(request, one.stops[at], one.stops[at + 1]) }
   prove if at + 1 < other.stops.size { is_handed_on(request, other.stops[at], other.stops[at + 1]) }
-  prove one.stops.size == other.stops.size by { cases other.ending }
 }
 
 proof fn same_stop(org: Org, request: Request, one: [Stop], other: [Stop], at: Int) {

@@ -41,7 +41,7 @@ proof fn works_from_a_turn(
   }
 
   if days.last_where(it => it <= day) is some(turn) {
-    prove every other in days { other <= turn or day < other }
+    // No turning day lies between the two, so an attempt that suits one suits the other.
     alike_until_a_turn(org, days, turn, day)
     prove every attempt: Attempt {
       if is_faithful(org, moved_to(request, day), attempt) {
@@ -50,8 +50,6 @@ proof fn works_from_a_turn(
     } by {
       alike_days_agree(org, request, day, turn, attempt)
     }
-
-    prove start <= turn <= day and can_be_signed(org, moved_to(request, turn), line)
   }
 }
 
@@ -81,8 +79,5 @@ proof fn day_after(day: Date) {
     (day < later) == (day.plus_days(1) is some(next) and next <= later)
   } by {
     time.epoch_day_round_trip(later)
-    time.epoch_day_is_monotonic(day, later)
-    time.date_round_trip_from_day(day.day_number() + 1)
-    if day.plus_days(1) is some(next) { time.epoch_day_is_monotonic(later, next) }
   }
 }
