@@ -36,32 +36,59 @@ Some smaller rules:
 - A handoff is used only while its owner is away, and its dates include both ends.
 - Weekends are ordinary days, sums are in dollars, and a limit is for one request.
 - Someone with no manager can get a signature only by a dotted line.
+- A form is refused if another tab has changed what it edits since it was opened.
 - The sample's dates follow today's until it's edited. Its cases are offered only until then.
 
 ## The rules, and how they're checked
 
-**Proved,** for every chart and request, of any search that returns an answer. The claims are in
-`people.stet`, `org.stet`, `attempts.stet` and `routing.stet`, in site/src.
+The proofs are about functions on plain values, and assume that memory doesn't run out. None says
+what a view passes to those functions, or what it draws.
+
+**Proved of the search,** for every chart and every request by someone in it. The claims are on
+`route`, which the page calls, and its helpers.
 
 - Nobody approves their own request, even as a stand-in.
-- A handoff applies only between its stated dates.
+- A handoff applies only between its stated dates, and only while its owner is away.
 - A handoff never raises a spending limit. What's signed is within the limit of the signer, the
   limits of those they stand in for, and every cap between them.
-- Following stand-ins always ends. If they point at each other, the next approver is asked.
+- If stand-ins point at each other, the next approver is asked.
 - Nobody signs on a day when they're away.
-- The approvers are just the project's lead, who comes first, and the requester's managers. Without
-  a project they're asked from the nearest up. The managers' order after a lead is only tested.
-- The first person reached who can sign is the answer. The answer is "nobody" only after every
-  approver has been tried, so never while one of them is in and could sign.
+- The approvers are just the project's lead, and then the requester's managers from the nearest up.
+  None is asked twice in their own right.
+- The first person reached who can sign is the answer. It's "nobody" only if no approver can sign,
+  and nor can any stand-in that these rules lead to.
+- The search always ends, and never panics.
 
-**Checked on every edit, and whenever a chart is loaded.** Reporting lines have no circles, everyone
-who's named exists, nobody is their own stand-in or lead, and no two of a person's absences, or of
-their handoffs, overlap. It's proved that no chart skips this check, and that a refused change leaves
-the chart as it was. That the check catches each of those problems is only tested.
+**Proved of other days,** in `coverage.stet`.
 
-**Only tested.** The trail's words, the calendar, the next day that has a signer, the chart's layout
-and lines, the table, the forms, undo, saving and files. So is that a search never panics, and that
-the climb through managers ends. The search is also compared with a plain model on generated charts.
+- The calendar's signer for a day is the one that the search finds for the same request on that day,
+  and its stuck days are just those that have none. Choosing the four weeks, and joining the days
+  into bars, are only tested.
+- The day that a stuck request is offered is the earliest later one that has a signer. If none is
+  offered, no later day has one.
+
+**Proved of charts and edits,** in `problems.stet` and `org.stet`.
+
+- Every chart is sound. It has at least one person, each with a name and an id of their own.
+  Reporting lines have no circles, everyone who's named exists, and nobody is their own stand-in or
+  lead. No two of a person's absences, or of their handoffs, overlap, and each of their dotted lines
+  names a different project. This is checked at run time, on every edit and load. The proof is that
+  no chart skips the check, and that it refuses all unsound charts and no others. Which message it
+  gives is only tested.
+- An accepted change does just what it says, and leaves every other field and person alone. When
+  someone leaves, their reports move to their manager, and the handoffs and dotted lines to them end.
+- A change is refused just when it would make the chart unsound, or what it edits has changed or
+  gone. The chart then stays as it was. That a form with two changes makes both or neither is only
+  tested.
+
+**Only tested.**
+
+- That the page asks about what was typed, and shows what was found. The slip, the trail, the chart,
+  the calendar and the table are compared with a plain model, on generated charts of five people.
+- That each form proposes the right change. Each field is edited alone, and the whole chart is read
+  back.
+- The trail's words, the "Who's away" lanes, the chart's layout and lines, undo, saving, files, and
+  edits from two tabs. So is that nothing outside the search panics.
 
 ## The code
 
@@ -69,6 +96,7 @@ the climb through managers ends. The search is also compared with a plain model 
 |-|-|
 | people, problems, org | What a chart is, and how it changes |
 | attempts, routing, coverage | Who signs, on one day and on many |
+| proofs/ | The lemmas behind the claims about who signs |
 | steps, wording, layout, drawing | The trail's words and the chart's geometry |
 | sample, chart_file | The first chart, and the file format |
 | company, asking, screen | The page's state |
