@@ -1,5 +1,5 @@
 import test_tabs { BrowserTab, css, open_tab }
-import ./page_helpers { center_on, signature }
+import ./page_helpers { center_on, open_form, people_in, signature }
 
 with test_tabs
 
@@ -104,6 +104,26 @@ test "a form closes if another tab removes its person" {
   left.click("Edit")
   dismiss(right, "Sam")
   expect left.count(css("dialog")) == 0 and left.is_visible("for Helena Voss")
+}
+
+test "a form that was left open can't replace a manager whom another tab has added" {
+  (left, right) = (open_form("Helena", "Add a manager"), open_form("Helena", "Add a manager"))
+  right.type("Name", "Ola")
+  right.click("Save")
+  before = people_in(right)
+  left.type("Name", "Kai")
+  left.click("Save")
+  expect people_in(right) == before
+}
+
+test "a removal is refused if the reports would no longer go where its question said" {
+  (left, right) = (open_form("Priya", "Remove"), open_form("Priya", "Edit"))
+  right.type("Manager", "Grace Kim, Controller")
+  right.click("Save")
+  before = people_in(right)
+  expect left.has_text(css("dialog"), "will move to Marcus Bell")
+  left.click("Remove them")
+  expect people_in(right) == before and left.has_text(css(".toast"), "nobody was removed")
 }
 
 test "a saved chart that breaks the rules is set aside, and the page says so" {
