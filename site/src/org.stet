@@ -93,8 +93,8 @@ pub fn Details.of(person: Person) -> Details {
 pub type Change =
   | hire(Details)
   | revise(before: Details, after: Details)
-  | take_on(report: Id)
-  | remove
+  | take_on(report: Id)  // The editor saw them with no manager.
+  | remove(before: Person)
   | absence(before: Absence?, after: Absence?)
   | handoff(before: Handoff?, after: Handoff?)
   | dotted_line(before: DottedLine?, after: DottedLine?)
@@ -137,7 +137,7 @@ fn Org.people_after(self, id: Id, change: Change) -> List<Person> {
       it = Person { ..it, name, title, manager, limit }
     })
     :take_on(report) => @changing(report, it => it.manager = id)
-    :remove => @without(id)
+    :remove(_) => @without(id)
     :absence(before, after) => @changing(id, it => exchange(edit it.absences, before, after))
     :handoff(before, after) => @changing(id, it => exchange(edit it.handoffs, before, after))
     :dotted_line(before, after) =>
@@ -176,10 +176,12 @@ spec fn is_carried_out(before: [Person], id: Id, change: Change, after: [Person]
   match change {
     :hire(Details { name, title, manager, limit }) =>
       after == before + [Person { id, name, title, manager, limit }]
-    :remove => {
+    :remove(seen) => {
       staying = before.filter(person => person.id != id)
       after.size == staying.size and any leaver in before {
-        leaver.id == id and every at, was in staying { is_untied(was, leaver, after[at]) }
+        leaver.id == id
+          and leaver == seen
+          and every at, was in staying { is_untied(was, leaver, after[at]) }
       }
     }
     else => {
@@ -199,14 +201,14 @@ spec fn is_edited(was: Person, id: Id, change: Change, now: Person) -> Bool {
       current = Details { name: was.name, title: was.title, manager: was.manager, limit: was.limit }
       seen == current and now == Person { ..was, name, title, manager, limit }
     }
-    :take_on(_) => now == Person { ..was, manager: id }
+    :take_on(_) => was.manager is none and now == Person { ..was, manager: id }
     :absence(before, after) => now == Person { ..was, absences: now.absences }
       and is_exchanged(was.absences, before, after, now.absences)
     :handoff(before, after) => now == Person { ..was, handoffs: now.handoffs }
       and is_exchanged(was.handoffs, before, after, now.handoffs)
     :dotted_line(before, after) => now == Person { ..was, dotted_lines: now.dotted_lines }
       and is_exchanged(was.dotted_lines, before, after, now.dotted_lines)
-    :hire(_) | :remove => false
+    :hire(_) | :remove(_) => false
   }
 }
 

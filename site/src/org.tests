@@ -42,7 +42,7 @@ test "a record that makes no sense is refused" {
   expect refusal(mia, [:handoff(none, hand_to(99, 1, 5))]) == :unknown_person
   expect refusal(mia, [:revise(details_of(mia), under(99))]) == :unknown_person
   expect refusal(mia, [project("Kite", 99)]) == :unknown_person
-  expect refusal(99, [:remove]) == :unknown_person
+  expect refusal(99, [:remove(small_org().person(mia))]) == :unknown_person
   expect refusal(mia, [:hire(under(dev))]) == :same_id
   expect refusal(7, [:hire(under(dev, name: " "))]) == :no_name
   expect refusal(ann, [project("Kite", ann)]) == :own_lead
@@ -89,7 +89,7 @@ test "when someone leaves, their reports move up and nothing points at them" {
   org.apply(dev, :handoff(none, hand_to(mia, 1, 5)))
   org.apply(dev, :handoff(none, hand_to(lee, 6, 9)))
   org.apply(ann, project("Kite", mia))
-  org.apply(mia, :remove)
+  org.apply(mia, :remove(org.person(mia)))
   expect org.reports_of(dev).map(person => person.id) == [ann, bo, lee]
   expect org.person(dev).handoffs == [hand_to(lee, 6, 9)]
   expect org.person(ann).dotted_lines.is_empty()
@@ -97,6 +97,6 @@ test "when someone leaves, their reports move up and nothing points at them" {
 
 test "the last person can't leave" {
   var org = small_org()
-  for id in [cleo, dev, mia, ann, bo] { org.apply(id, :remove) }
-  expect org.apply(lee, :remove) fails Problem.nobody
+  for id in [cleo, dev, mia, ann, bo] { org.apply(id, :remove(org.person(id))) }
+  expect org.apply(lee, :remove(org.person(lee))) fails Problem.nobody
 }

@@ -80,7 +80,7 @@ action remove(person: Person) {
     return
   }
 
-  company.apply(person.id, [:remove]) catch problem {
+  company.apply(person.id, [:remove(person)]) catch problem {
     return toasts.show(problem.message, kind: :error)
   }
 
