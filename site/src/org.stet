@@ -136,8 +136,11 @@ fn Org.people_after(self, id: Id, change: Change) -> List<Person> {
       if Details.of(it) != before { fail Problem.out_of_date }
       it = Person { ..it, name, title, manager, limit }
     })
-    :take_on(report) => @changing(report, it => it.manager = id)
-    :remove(_) => @without(id)
+    :take_on(report) => @changing(report, it => {
+      if it.manager is not none { fail Problem.out_of_date }
+      it.manager = id
+    })
+    :remove(before) => @without(id, before)
     :absence(before, after) => @changing(id, it => exchange(edit it.absences, before, after))
     :handoff(before, after) => @changing(id, it => exchange(edit it.handoffs, before, after))
     :dotted_line(before, after) =>
@@ -153,8 +156,9 @@ fn Org.changing(self, id: Id, change: fn(edit Person) fails Problem) -> List<Per
 }
 
 // The leaver's reports move up to the leaver's manager. Handoffs and dotted lines to them end.
-fn Org.without(self, id: Id) -> List<Person> {
+fn Org.without(self, id: Id, before: Person) -> List<Person> {
   leaver = @find(id) else fail Problem.unknown_person
+  if leaver != before { fail Problem.out_of_date }
   var others = @people.filter(person => person.id != id)
   for edit person in others {
     if person.manager == id { person.manager = leaver.manager }

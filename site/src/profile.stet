@@ -81,7 +81,11 @@ action remove(person: Person) {
   }
 
   company.apply(person.id, [:remove(person)]) catch problem {
-    return toasts.show(problem.message, kind: :error)
+    changed = "Their record has changed, so nobody was removed. Look at it again."
+    return toasts.show(
+      if problem == :out_of_date { changed } else { problem.message },
+      kind: :error,
+    )
   }
 
   // If it was the requester who left, whoever is given their id later mustn't inherit the request.
