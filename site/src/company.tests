@@ -1,8 +1,13 @@
 // Two tabs share one saved chart, and neither may lose the other's work.
 import test_tabs { BrowserTab }
-import ./page_helpers { open_form, people_in, type_days }
+import ./helpers { march }
+import ./page_helpers { open_on, type_days }
 
 with test_tabs
+
+const helena = 0
+
+fn saved_text(tab: BrowserTab) -> Text? { tab.stored(:local, "organization") }
 
 // Every dialog in Helena's record.
 table Dialog  | opener: Str                    | closer: Str {
@@ -17,7 +22,8 @@ table Dialog  | opener: Str                    | closer: Str {
 
 // Each `mark` gives different entries.
 fn filled_in(dialog: Dialog, mark: Int) -> BrowserTab {
-  tab = open_form("Helena", dialog.opener)
+  tab = open_on(sample.company(march(1)), helena)
+  tab.click(dialog.opener)
   match dialog {
     :details => tab.type("Title", "Title {mark}")
     :new_manager | :new_report => tab.type("Name", "Person {mark}")
@@ -48,7 +54,7 @@ test "any dialog is refused just when another tab has changed what it edits" {
   later = each(Dialog.all)
   (first, second) = (filled_in(earlier, 1), filled_in(later, 2))
   first.click(earlier.closer)
-  before = people_in(first)
+  before = saved_text(first)
   second.click(later.closer)
-  expect (people_in(first) == before) == outdates(earlier, later)
+  expect (saved_text(first) == before) == outdates(earlier, later)
 }
