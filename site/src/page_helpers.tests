@@ -38,3 +38,9 @@ pub fn people_in(tab: BrowserTab) -> List<Person> {
   files = tab.downloads()
   chart_file.parse(files[files.size - 1].body.utf8_lossy()).people
 }
+
+pub fn add_report(tab: BrowserTab, name: Str) {
+  tab.click("Add a report")
+  tab.type("Name", name)
+  tab.click("Save")
+}

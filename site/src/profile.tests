@@ -1,5 +1,5 @@
 import test_tabs { BrowserTab, css, open_tab }
-import ./page_helpers { center_on, open_form, people_in, signature }
+import ./page_helpers { add_report, center_on, open_form, people_in, signature }
 
 with test_tabs
 
@@ -84,6 +84,26 @@ test "someone new doesn't inherit the request of a requester who left" {
   tab.type("Name", "Ola")
   tab.click("Save")
   expect tab.is_visible("Around Ola on Mar 1") and tab.is_visible("for Helena Voss")
+}
+
+test "someone new doesn't inherit the request of a requester whose hiring was undone" {
+  tab = open_tab("/")
+  add_report(tab, "Ola")
+  tab.click("Ask as this person")
+  tab.click("Undo")
+  add_report(tab, "Kai")
+  expect tab.texts(css(".for")) == ["for Helena Voss"]
+}
+
+test "a handoff that was meant for someone who left doesn't go to someone new" {
+  (left, right) = (open_form("Sam", "Add a handoff"), open_tab("/"))
+  left.type("Who stands in", "Grace Kim, Controller")
+  dismiss(right, "Grace")
+  add_report(right, "Ola")
+  before = people_in(right)
+  left.click("Save")
+  expect people_in(right) == before
+  expect left.is_visible("That names someone who isn’t in the chart.")
 }
 
 test "two tabs keep each other's edits, even with a form open" {
