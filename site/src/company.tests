@@ -1,7 +1,7 @@
 // Two tabs share one saved chart, and neither may lose the other's work.
-import test_tabs { BrowserTab }
+import test_tabs { BrowserTab, open_tab }
 import ./helpers { march }
-import ./page_helpers { open_on, type_days }
+import ./page_helpers { add_report, choose, open_on, people_in, type_days }
 
 with test_tabs
 
@@ -57,4 +57,44 @@ test "any dialog is refused just when another tab has changed what it edits" {
   before = saved_text(first)
   second.click(later.closer)
   expect (saved_text(first) == before) == outdates(earlier, later)
+}
+
+test "no dialog acts on a stranger who has the same id in another tab's file" {
+  dialog = each(Dialog.all)
+  tab = filled_in(dialog, 1)
+  var strangers = sample.company(march(1)).people
+  strangers[helena].name = "Hugo"
+  before = saved_text(open_on(Org.of(strangers), helena))
+  tab.click(dialog.closer)
+  expect saved_text(tab) == before
+}
+
+type Departure = removed | undone | replaced
+type Arrival = report | manager | founder
+
+test "an id is never given to a second person, however the first went and the second came" {
+  set_time_limit(120s)
+  tab = open_tab("/")
+  add_report(tab, "Ola")
+  used = people_in(tab).map(person => person.id)
+  match each(Departure.all) {
+    :removed => {
+      tab.click("Remove")
+      tab.click("Remove them")
+    }
+    :undone => tab.click("Undo")
+    :replaced => {
+      choose(tab, "Bring back the sample")
+      tab.click("Replace")
+    }
+  }
+
+  if each(false, true) { tab.reload() }
+  match each(Arrival.all) {
+    :report => add_report(tab, "Kai")
+    :manager => filled_in(:new_manager, 1).click("Save")
+    :founder => choose(tab, "Start your own chart")
+  }
+
+  expect people_in(tab).count(person => not used.has(person.id)) == 1
 }

@@ -31,10 +31,14 @@ pub fn type_days(tab: BrowserTab, first: Int, last: Int) {
   tab.type("Last day", "2027-03-{last.zero_pad(2)}")
 }
 
+pub fn choose(tab: BrowserTab, item: Str) {
+  tab.click("More")
+  tab.click(item)
+}
+
 // Reads the whole chart back, by downloading it.
 pub fn people_in(tab: BrowserTab) -> List<Person> {
-  tab.click("More")
-  tab.click("Download this chart")
+  choose(tab, "Download this chart")
   files = tab.downloads()
   chart_file.parse(files[files.size - 1].body.utf8_lossy()).people
 }

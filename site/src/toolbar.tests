@@ -1,13 +1,8 @@
 import test_tabs { BrowserTab, css, open_tab, wait }
 import time
-import ./page_helpers { signature }
+import ./page_helpers { choose, signature }
 
 with test_tabs
-
-fn choose(tab: BrowserTab, item: Str) {
-  tab.click("More")
-  tab.click(item)
-}
 
 fn open_chart(tab: BrowserTab, contents: [u8]) {
   tab.add_file("chart.json", "application/json", contents)
