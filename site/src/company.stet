@@ -40,6 +40,10 @@ task notice_midnight {
   }
 }
 
+// The lowest free id may have been someone else's, and a form or a request may still hold it. These
+// have at most 15 digits, so that any program can read them from a download.
+pub fn new_id() -> Id { Random.below(1_000_000_000_000_000) }
+
 // Makes all of the changes as one step, or fails with a Problem and makes none.
 pub fn apply(id: Id, changes: [Change]) {
   untouched = copy @example

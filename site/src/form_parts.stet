@@ -1,5 +1,6 @@
 // What the editing dialogs have in common.
 import widgets/dialog { AlertDialog }
+import ./asking
 import ./company
 import ./org { Change }
 import ./people { Id, Limit, Person }
@@ -19,8 +20,15 @@ pub view ChangeDialog(
   children: view(),
 ) {
   var complaint: Text? = none
+  var opened_for = asking.center.name
 
   fn save() {
+    // Another tab may have opened a chart in which this record's id is someone else's.
+    if asking.center.name != @opened_for {
+      @complaint = Problem.out_of_date.message
+      return
+    }
+
     match proposal {
       :unready(why) => @complaint = why
       :ready(changes) => {

@@ -125,8 +125,9 @@ test "someone new can approve nothing until they're given a limit" {
   tab = open_form("Helena", "Add a report")
   tab.type("Name", "Ola")
   tab.click("Save")
-  expect people_in(tab)
-    == sample_people() + [Person { id: 12, name: "Ola", manager: helena, limit: 0 }]
+  staff = people_in(tab)
+  expect staff
+    == sample_people() + [Person { id: staff[12].id, name: "Ola", manager: helena, limit: 0 }]
 }
 
 test "a limit that's blank or can't be read isn't saved" {

@@ -8,13 +8,12 @@ import ./people { Id, Limit, Person }
 // Edits `existing`, or else adds someone. The form starts out with them reporting to `under`.
 // Someone new becomes the manager of `above`.
 pub view PersonForm(existing: Person?, under: Id?, above: Id? = none, on.close) {
+  var id = existing?.id else company.new_id()
   var opened_on = existing.map(person => Details.of(person))
   var name = existing?.name else ""
   var title = existing?.title else ""
   var manager = under
   var limit: Limit? = existing?.limit else 0
-
-  live id = existing?.id else company.org.unused_id()
 
   fn proposal() -> Proposal {
     most = @limit else return :unready("Enter a spending limit, which may be 0.")

@@ -88,8 +88,6 @@ action remove(person: Person) {
     )
   }
 
-  // If it was the requester who left, whoever is given their id later mustn't inherit the request.
-  asking.ask_as(asking.requester.id)
   if person.manager is some(manager) { asking.center_on(manager) }
 }
 

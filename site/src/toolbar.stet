@@ -56,7 +56,7 @@ fn download() {
 }
 
 fn start_afresh() {
-  you = Person { id: 1, name: "You", limit: 0 }
+  you = Person { id: company.new_id(), name: "You", limit: 0 }
   load(Org.of([you]) catch _ { panic("one person has no problems") }, you.id)
 }
 
