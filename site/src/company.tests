@@ -1,7 +1,7 @@
 // Two tabs share one saved chart, and neither may lose the other's work.
 import test_tabs { BrowserTab, open_tab }
-import ./helpers { march }
-import ./page_helpers { add_report, choose, open_on, people_in, type_days }
+import ./helpers { march, small_org }
+import ./page_helpers { add_report, as_saved, choose, open_on, people_in, type_days }
 
 with test_tabs
 
@@ -97,4 +97,17 @@ test "an id is never given to a second person, however the first went and the se
   }
 
   expect people_in(tab).count(person => not used.has(person.id)) == 1
+}
+
+// A tab that's frozen isn't told when another one saves.
+fn miss_a_save(tab: BrowserTab) {
+  tab.store(:local, "organization", as_saved(small_org()), is_heard: false)
+}
+
+test "Undo doesn't erase a chart whose save this tab missed" {
+  tab = open_tab("/")
+  add_report(tab, "Ola")
+  miss_a_save(tab)
+  tab.click("Undo")
+  expect people_in(tab) == small_org().people and tab.is_disabled("Undo")
 }

@@ -11,9 +11,11 @@ pub fn center_on(tab: BrowserTab, name: Str) {
   tab.press("enter")
 }
 
+pub fn as_saved(org: Org) -> Text { "\{\"org\":{json.encode(org)}}" }
+
 pub fn open_on(org: Org, requester: Id) -> BrowserTab {
   tab = open_blank_tab()
-  tab.store(:local, "organization", "\{\"org\":{json.encode(org)}}")
+  tab.store(:local, "organization", as_saved(org))
   tab.store(:local, "requester", "{requester}")
   tab.visit("/")
   tab
