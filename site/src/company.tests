@@ -1,7 +1,7 @@
 // Two tabs share one saved chart, and neither may lose the other's work.
-import test_tabs { BrowserTab, open_tab }
+import test_tabs { BrowserTab, css, open_tab }
 import ./helpers { march, small_org }
-import ./page_helpers { add_report, as_saved, choose, open_on, people_in, type_days }
+import ./page_helpers { add_report, as_saved, choose, open_chart, open_on, people_in, type_days }
 
 with test_tabs
 
@@ -110,4 +110,25 @@ test "Undo doesn't erase a chart whose save this tab missed" {
   miss_a_save(tab)
   tab.click("Undo")
   expect people_in(tab) == small_org().people and tab.is_disabled("Undo")
+}
+
+type Command = undo | redo | start_afresh | bring_back_sample | open_file
+
+test "no command on the whole chart replaces one that this tab hasn't shown" {
+  tab = open_tab("/")
+  add_report(tab, "Ola")
+  command = each(Command.all)
+  if command != :undo { tab.click("Undo") }
+  miss_a_save(tab)
+  match command {
+    :undo => tab.click("Undo")
+    :redo => tab.click("Redo")
+    :start_afresh => choose(tab, "Start your own chart")
+    :bring_back_sample => choose(tab, "Bring back the sample")
+    :open_file => open_chart(tab, `{"people":[{"id":1,"name":"A","limit":1}]}`.bytes)
+  }
+
+  expect saved_text(tab) == as_saved(small_org())
+  expect tab.has_text(css(".toast"), "Another tab has changed the chart")
+  expect tab.is_visible("for Lee") and tab.is_disabled("Undo") and tab.is_disabled("Redo")
 }

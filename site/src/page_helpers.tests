@@ -38,6 +38,11 @@ pub fn choose(tab: BrowserTab, item: Str) {
   tab.click(item)
 }
 
+pub fn open_chart(tab: BrowserTab, contents: [u8]) {
+  tab.add_file("chart.json", "application/json", contents)
+  tab.type(css("input[type=file]"), "chart.json")
+}
+
 // Reads the whole chart back, by downloading it.
 pub fn people_in(tab: BrowserTab) -> List<Person> {
   choose(tab, "Download this chart")

@@ -1,13 +1,8 @@
-import test_tabs { BrowserTab, css, open_tab, wait }
+import test_tabs { css, open_tab, wait }
 import time
-import ./page_helpers { choose, signature }
+import ./page_helpers { choose, open_chart, signature }
 
 with test_tabs
-
-fn open_chart(tab: BrowserTab, contents: [u8]) {
-  tab.add_file("chart.json", "application/json", contents)
-  tab.type(css("input[type=file]"), "chart.json")
-}
 
 test "a chart is built from nothing, downloaded, and opened in another browser" {
   tab = open_tab("/")
