@@ -16,6 +16,9 @@ fn to_save(take current: Org, untouched: Org) -> Saved {
   Saved { org: if current == untouched { none } else { current } }
 }
 
+// Another tab has saved a chart that this one hadn't shown yet.
+pub data Overtaken {}
+
 pub var today = local_today()
 var history = History<Org>.new(max_steps: 100)
 
@@ -58,17 +61,28 @@ pub fn apply(id: Id, changes: [Change]) {
   if before != @org { @history.record(before) }
 }
 
+// This and the next two fail with Overtaken, and save nothing, if this tab's chart is out of date.
 pub fn switch_to(other: Org) {
-  if other != @org { @history.record(@org) }
-  @saved.set(to_save(other, @example))
+  before = copy @org
+  replace_shown(other)
+  if other != before { @history.record(before) }
 }
 
 pub fn step_back() {
   var current = copy @org
-  if @history.undo(edit current) { @saved.set(to_save(current, @example)) }
+  if @history.undo(edit current) { replace_shown(current) }
 }
 
 pub fn step_forward() {
   var current = copy @org
-  if @history.redo(edit current) { @saved.set(to_save(current, @example)) }
+  if @history.redo(edit current) { replace_shown(current) }
+}
+
+// A tab that was frozen may have missed a save, so this looks at what's there first.
+fn replace_shown(other: Org) {
+  (shown, untouched) = (copy @org, copy @example)
+  @saved.change(it => {
+    if (it.org else untouched) != shown { fail Overtaken {} }
+    it = to_save(other, untouched)
+  })
 }

@@ -18,7 +18,7 @@ pub view Toolbar() {
     aria-label="Undo"
     data-tip="Undo"
     disabled={not company.can_undo}
-    on.click={company.step_back()}
+    on.click={company.step_back() catch _ { say_overtaken() }}
   >
     <Icon name={icons.undo_2}/>
   </button>
@@ -27,7 +27,7 @@ pub view Toolbar() {
     aria-label="Redo"
     data-tip="Redo"
     disabled={not company.can_redo}
-    on.click={company.step_forward()}
+    on.click={company.step_forward() catch _ { say_overtaken() }}
   >
     <Icon name={icons.redo_2}/>
   </button>
@@ -79,7 +79,11 @@ action load(other: Org, requester: Id) {
   detail = "Undo can bring it back until you leave this page. Download it first to keep it."
   if company.is_sample
       or await dialog.confirm("Replace your chart?", detail: detail, accept: "Replace") {
-    company.switch_to(other)
+    company.switch_to(other) catch _ { return say_overtaken() }
     asking.ask_as(requester)
   }
+}
+
+fn say_overtaken() {
+  toasts.show("Another tab has changed the chart, so that wasn’t done.", kind: :error)
 }
