@@ -1,4 +1,4 @@
-// Two tabs share one saved chart, and neither may lose the other's work.
+// Nothing that someone has entered may be lost, whatever another tab or the browser does.
 import test_tabs { BrowserTab, css, open_tab }
 import ./helpers { march, small_org }
 import ./page_helpers { add_report, as_saved, choose, open_chart, open_on, people_in, type_days }
@@ -131,4 +131,16 @@ test "no command on the whole chart replaces one that this tab hasn't shown" {
   expect saved_text(tab) == as_saved(small_org())
   expect tab.has_text(css(".toast"), "Another tab has changed the chart")
   expect tab.is_visible("for Lee") and tab.is_disabled("Undo") and tab.is_disabled("Redo")
+}
+
+fn warns_of_loss(tab: BrowserTab) -> Bool { tab.count(css(".alert"), showing: "isn’t saved") == 1 }
+
+test "an edit that can't be saved is pointed out, even after the first notice was dismissed" {
+  tab = open_tab("/")
+  tab.set_storage_full(true)
+  add_report(tab, "Ola")
+  tab.click("Dismiss")
+  add_report(tab, "Kai")
+  expect warns_of_loss(tab)
+  expect people_in(tab)[12..].map(person => person.name) == ["Ola", "Kai"]
 }
