@@ -144,3 +144,15 @@ test "an edit that can't be saved is pointed out, even after the first notice wa
   expect warns_of_loss(tab)
   expect people_in(tab)[12..].map(person => person.name) == ["Ola", "Kai"]
 }
+
+test "the warning shows just while the latest save has failed, whichever command made it" {
+  set_time_limit(120s)
+  tab = open_tab("/")
+  for button in ["Delete Lighthouse, Led by Noor Haddad", "Undo", "Redo", "Replace"] {
+    is_full = each(false, true)
+    tab.set_storage_full(is_full)
+    if button == "Replace" { choose(tab, "Start your own chart") }
+    tab.click(button)
+    expect warns_of_loss(tab) == is_full
+  }
+}
