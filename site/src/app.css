@@ -19,6 +19,9 @@ h1 :global(svg) { width: 1.2em; height: 1.2em; color: var(--pen) }
 .desk, .answer, .views { display: grid; grid-template-columns: minmax(0, 1fr); gap: 0.75rem 1.5rem }
 .views { margin: 0; padding: 0.5rem 0 0 }
 
+/* Edits are made far down the page, so this has to stay in sight. */
+.unsaved { position: sticky; bottom: 0; z-index: 5; margin: 0.75rem 0 0 }
+
 /* Where there's room, the answer stays in sight while the chart is being edited. */
 @media (width >= 72rem) {
   .desk { grid-template: auto auto 1fr / minmax(0, 1fr) 22.5rem; align-items: start }

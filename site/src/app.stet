@@ -40,6 +40,11 @@ view Page() {
       <Calendar/>
       <Organization/>
     </main>
+    if company.is_unsaved {
+      <p class="alert danger unsaved" role="alert">
+        "This chart isn’t saved in your browser. To keep it, download it from the ⋯ menu."
+      </p>
+    }
     <ConfirmDialog/>
     <ToastList/>
     <Tooltips/>

@@ -23,12 +23,15 @@ pub var today = local_today()
 var history = History<Org>.new(max_steps: 100)
 
 // Undo would erase another tab's work, so a change from there ends the history here.
-live saved = storage.slot("organization", Saved {}, on.outside_change: @history.clear())
+live saved =
+  storage.slot("organization", Saved {}, shows_notice: false, on.outside_change: @history.clear())
+
 live example = sample.company(@today)
 
 pub live org = @saved.value.org else @example
 pub live is_sample = @saved.value.org is none
 pub live is_unreadable = @saved.is_unreadable
+pub live is_unsaved = @saved.has_failed
 pub live can_undo = @history.can_undo()
 pub live can_redo = @history.can_redo()
 

@@ -1,6 +1,6 @@
 // Nothing that someone has entered may be lost, whatever another tab or the browser does.
 import test_tabs { BrowserTab, css, open_tab }
-import ./helpers { march, small_org }
+import ./helpers { ann, march, small_org }
 import ./page_helpers { add_report, as_saved, choose, open_chart, open_on, people_in, type_days }
 
 with test_tabs
@@ -135,24 +135,28 @@ test "no command on the whole chart replaces one that this tab hasn't shown" {
 
 fn warns_of_loss(tab: BrowserTab) -> Bool { tab.count(css(".alert"), showing: "isn’t saved") == 1 }
 
-test "an edit that can't be saved is pointed out, even after the first notice was dismissed" {
+test "edits that can't be saved are pointed out, and can still be downloaded" {
   tab = open_tab("/")
   tab.set_storage_full(true)
   add_report(tab, "Ola")
-  tab.click("Dismiss")
   add_report(tab, "Kai")
   expect warns_of_loss(tab)
   expect people_in(tab)[12..].map(person => person.name) == ["Ola", "Kai"]
 }
 
-test "the warning shows just while the latest save has failed, whichever command made it" {
+test "the warning shows just while the chart differs from the saved one, whichever command did it" {
   set_time_limit(120s)
-  tab = open_tab("/")
-  for button in ["Delete Lighthouse, Led by Noor Haddad", "Undo", "Redo", "Replace"] {
+  tab = open_on(small_org(), ann)
+  tab.click("Add time away")
+  var kept = "first"
+  for (button, shown) in [
+    ("Save", "edited"), ("Undo", "first"), ("Redo", "edited"), ("Replace", "new"),
+  ] {
     is_full = each(false, true)
     tab.set_storage_full(is_full)
     if button == "Replace" { choose(tab, "Start your own chart") }
     tab.click(button)
-    expect warns_of_loss(tab) == is_full
+    if not is_full { kept = shown }
+    expect warns_of_loss(tab) == (kept != shown)
   }
 }
