@@ -160,3 +160,13 @@ test "the warning shows just while the chart differs from the saved one, whichev
     expect warns_of_loss(tab) == (kept != shown)
   }
 }
+
+test "a saved chart that can't be read can be downloaded, even after an edit has replaced it" {
+  damaged = as_saved(small_org()).replace("Cleo", "")
+  tab = open_tab("/")
+  tab.store(:local, "organization", damaged)
+  tab.reload()
+  add_report(tab, "Ola")
+  choose(tab, "Download the unreadable chart")
+  expect tab.downloads()[0].text() == damaged
+}
