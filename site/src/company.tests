@@ -161,12 +161,15 @@ test "the warning shows just while the chart differs from the saved one, whichev
   }
 }
 
-test "a saved chart that can't be read can be downloaded, even after an edit has replaced it" {
-  damaged = as_saved(small_org()).replace("Cleo", "")
+test "a saved chart that can't be read can be downloaded, whatever has replaced it since" {
+  set_time_limit(120s)
+  sound = as_saved(small_org())
+  damaged: Text = each(sound.replace("Cleo", ""), sound.replace("]", ""))
   tab = open_tab("/")
   tab.store(:local, "organization", damaged)
-  tab.reload()
-  add_report(tab, "Ola")
+  if each(false, true) { choose(tab, "Start your own chart") }
+  if each(false, true) { add_report(tab, "Ola") }
+  if each(false, true) { tab.reload() }
   choose(tab, "Download the unreadable chart")
   expect tab.downloads()[0].text() == damaged
 }
