@@ -32,6 +32,7 @@ view Page() {
     if company.is_unreadable {
       <p class="alert warning">
         "The chart saved in this browser couldn’t be read, so this is the sample."
+        " You can download yours from the ⋯ menu."
       </p>
     }
     <main class="desk">

@@ -8,6 +8,8 @@ import ./org { Change, Org }
 import ./people { Id }
 import ./sample
 
+const saved_key = "organization"
+
 // The untouched sample is saved as none, so that its dates go on following today's.
 data Saved { org: Org? = none }
 Saved is Json
@@ -24,7 +26,7 @@ var history = History<Org>.new(max_steps: 100)
 
 // Undo would erase another tab's work, so a change from there ends the history here.
 live saved =
-  storage.slot("organization", Saved {}, shows_notice: false, on.outside_change: @history.clear())
+  storage.slot(saved_key, Saved {}, shows_notice: false, on.outside_change: @history.clear())
 
 live example = sample.company(@today)
 
@@ -34,6 +36,15 @@ pub live is_unreadable = @saved.is_unreadable
 pub live is_unsaved = @saved.has_failed
 pub live can_undo = @history.can_undo()
 pub live can_redo = @history.can_redo()
+
+// Saved text that couldn't be read. The slot moves it to a second key at the next save.
+pub var unread_text: Text? = none
+
+task find_unread_text {
+  restart on @is_unreadable
+
+  @unread_text = Storage.get(:local, if @is_unreadable { saved_key } else { "{saved_key}.unread" })
+}
 
 fn local_today() -> Date {
   locale.local_date(Clock.now()) else panic("the clock is past the year 9999")

@@ -44,6 +44,11 @@ pub view Toolbar() {
   <Menu class="ghost icon" aria-label="More">
     view label() { <Icon name={icons.ellipsis}/> }
     <MenuItem on.click={download()}>"Download this chart"</MenuItem>
+    if company.unread_text is some(text) {
+      <MenuItem on.click={Files.download(File([text], "who-signs-unreadable.txt"))}>
+        "Download the unreadable chart"
+      </MenuItem>
+    }
     <MenuItem on.click={start_afresh()}>"Start your own chart"</MenuItem>
     <MenuItem on.click={load(sample.company(company.today), sample.requester)}>
       "Bring back the sample"
