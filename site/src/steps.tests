@@ -57,3 +57,8 @@ test "cents and years are written only where they matter" {
   next_year = Date { year: 2028, month: 1, day: 2 }
   expect short_date(next_year, march(1)) == "Jan 2, 2028"
 }
+
+test "a handoff of over a year isn't written like one of a few days" {
+  span = Span { first: march(5), last: Date { year: 2028, month: 3, day: 9 } }
+  expect dates(span, march(1)) == "Mar 5, 2027 – Mar 9, 2028"
+}
