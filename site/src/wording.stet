@@ -13,6 +13,11 @@ pub fn short_date(day: Date, seen_from: Date) -> Text {
 }
 
 pub fn dates(span: Span, seen_from: Date) -> Text {
+  // If only one end had its year, the other would seem to share it.
+  if span.first.year != span.last.year {
+    return "{locale.date(span.first, :medium)} – {locale.date(span.last, :medium)}"
+  }
+
   first = short_date(span.first, seen_from)
   if span.first == span.last { first } else { "{first} – {short_date(span.last, seen_from)}" }
 }
