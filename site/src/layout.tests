@@ -79,3 +79,9 @@ test "a next stand-in has the borrowed limit, and goes once the handoff has ende
   // Mia is in, so Lee isn't covering for her.
   expect ties(chart_around(org, org.person(lee), march(7)), :handoff).is_empty()
 }
+
+test "a stand-in's own chart shows the cap on what they're covering" {
+  ingrid = 1
+  covered = sample_chart(ingrid, 20).cards.filter(card => card.part is :covered(_))
+  expect covered.map(card => "{card.person.name} {card.limit}") == ["Helena Voss 30000.00"]
+}
