@@ -1,4 +1,5 @@
 import ./helpers { hand_to, lee, march, mia, small_org }
+import ./model { Day, Desk, Seat }
 import ./org { Details }
 import ./sample
 
@@ -84,4 +85,22 @@ test "a stand-in's own chart shows the cap on what they're covering" {
   ingrid = 1
   covered = sample_chart(ingrid, 20).cards.filter(card => card.part is :covered(_))
   expect covered.map(card => "{card.person.name} {card.limit}") == ["Helena Voss 30000.00"]
+}
+
+test "each card that has a handoff's dates has the most that it allows" (
+  desks: [Desk; 5],
+  center: Seat,
+  day: Day,
+) {
+  org = model.org_of(desks)
+  chart = chart_around(org, org.person(center), march(day))
+  for link in chart.links.filter(it => it.line is :handoff | :reserve) {
+    (from, to) = (chart.cards[link.from], chart.cards[link.to])
+    owner = desks[from.person.id]
+    var cents: Int =
+      min(min(owner.limit, desks[to.person.id].limit), owner.cover.cap else owner.limit)
+    if from.part is :stand_in(_) { cents = min(cents, from.limit.units) }
+    dated = if from.part is :covered(_) { from } else { to }
+    expect dated.limit.units == cents
+  }
 }
