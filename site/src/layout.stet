@@ -106,7 +106,8 @@ fn Chart.add_beside(edit self, org: Org, center: Person, day: Date) {
   for person in org.people {
     handoff = person.handoff_on(day) else continue
     if handoff.stand_in != center.id or not person.is_away(day) { continue }
-    from = @place(own_card(person, :covered(handoff.days), -column_width, y))
+    card = own_card(person, :covered(handoff.days), -column_width, y)
+    from = @place(Card { ..card, limit: handed_on(person.limit, handoff, center) })
     @links.push(Link { from, to: 0, line: :handoff })
     y -= row_height
   }
