@@ -50,6 +50,10 @@ test "someone can move to another manager, but not to one below them" {
   expect signature(tab) == "Grace Kim"
 }
 
+test "a new manager isn't offered a manager from among their own people" {
+  expect open_form("Helena", "Add a manager").texts(css("dialog option")) == ["Nobody"]
+}
+
 test "a canceled form leaves nothing behind" {
   tab = open_tab("/")
   tab.click("Edit")
