@@ -1,5 +1,7 @@
 import test_tabs { BrowserTab, css, open_tab }
-import ./page_helpers { add_report, center_on, open_form, people_in, signature }
+import ./helpers { dev, small_org }
+import ./org { Org }
+import ./page_helpers { add_report, center_on, open_form, open_on, people_in, signature }
 
 with test_tabs
 
@@ -52,6 +54,20 @@ test "someone can move to another manager, but not to one below them" {
 
 test "a new manager isn't offered a manager from among their own people" {
   expect open_form("Helena", "Add a manager").texts(css("dialog option")) == ["Nobody"]
+}
+
+test "each form offers just the managers who make no circle" {
+  // Dev is at the top of everyone but Cleo.
+  var staff = small_org().people
+  staff[1].manager = none
+  tab = open_on(Org.of(staff), dev)
+  (button, offered) = each(
+    ("Edit", "Nobody Cleo"),
+    ("Add a manager", "Nobody Cleo"),
+    ("Add a report", "Nobody Ann Bo Cleo Dev Lee Mia"),
+  )
+  tab.click(button)
+  expect tab.texts(css("dialog option")).join(" ") == offered
 }
 
 test "a canceled form leaves nothing behind" {
