@@ -41,7 +41,7 @@ pub view PersonForm(existing: Person?, under: Id?, above: Id? = none, on.close) 
     <PersonSelect
       label="Manager"
       blank="Nobody"
-      among={possible_managers(@id)}
+      among={possible_managers(above else @id)}
       chosen={edit @manager}
     />
     <SumField
