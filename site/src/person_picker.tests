@@ -10,3 +10,21 @@ test "a short name is found in a large company" {
   names = List.filled_by(150, at => "Ann {at}") + ["Li"]
   expect matching(specialists(names), "Li").any(person => person.name == "Li")
 }
+
+// Most of these are part of another, or of "Specialist".
+table Name | spelling: Str {
+  al       | "Al"
+  alice    | "Alice"
+  brian    | "Brian Li"
+  ian      | "Ian Li"
+  li       | "Li"
+  accented | "Lí"
+}
+
+test "whoever's whole name is typed comes first" (others: List<Name>, wanted: Name) {
+  staff = specialists((others + [wanted]).map(name => "{name.spelling}"))
+  expect matching(staff, wanted.spelling)[0].name == wanted.spelling
+
+  loosely = text_search.fold(wanted.spelling)
+  expect text_search.fold(matching(staff, " {loosely} ")[0].name) == loosely
+}
