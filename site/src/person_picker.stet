@@ -13,9 +13,13 @@ pub fn by_name(take people: List<Person>) -> List<Person> {
 }
 
 fn matching(everyone: [Person], typed: Str) -> List<Person> {
-  var found = by_name(
-    everyone.filter(person => text_search.contains("{person.name} {person.title}", typed.trim()))
-  )
+  query = typed.trim()
+  var found =
+    by_name(everyone.filter(person => text_search.contains("{person.name} {person.title}", query)))
+
+  // A whole name comes first, or a short one could be crowded out by those that contain it.
+  folded = text_search.fold(query)
+  found.sort_by(person => (person.name != query, text_search.fold(person.name) != folded))
   found.truncate(most_matches)
   found
 }
