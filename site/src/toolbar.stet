@@ -81,7 +81,8 @@ fn refuse_file(why: Str) {
 action load(other: Org, requester: Id) {
   skip if running
 
-  detail = "Undo can bring it back until you leave this page. Download it first to keep it."
+  detail =
+    "Download it first to keep it. Undo works until you leave this page or edit in another tab."
   if company.is_sample
       or await dialog.confirm("Replace your chart?", detail: detail, accept: "Replace") {
     company.switch_to(other) catch _ { return say_overtaken() }
