@@ -31,12 +31,26 @@ Where the brief could be read two ways, the page takes the cautious one.
 - **What does a dotted line allow?** Its lead is asked first, and only about a request that's
   charged to the project. After the lead and their stand-ins, the "next manager" is the requester's.
 
+The brief doesn't forbid these, so the page and its proofs allow them.
+
+- **May someone sign for their own manager?** They can, as a project's lead or as the stand-in for
+  someone higher up. The alternative is to pass over everyone below the requester.
+- **May two people have the same name?** They can, and count as two. So someone who's entered twice
+  can sign for themselves. The alternative is to refuse a name that's taken.
+
 Some smaller rules:
 
 - A handoff is used only while its owner is away, and its dates include both ends.
 - Weekends are ordinary days, sums are in dollars, and a limit is for one request.
 - Someone with no manager can get a signature only by a dotted line.
-- A form is refused if another tab has changed what it edits since it was opened.
+- A form or a removal is refused if another tab has changed what it edits, or renamed its person,
+  since it was opened. Undo, Redo and replacing the chart are refused if this tab has missed a save.
+- Undo goes back 100 steps, and is lost at a reload or an edit in another tab.
+- A warning stays in sight while the chart can't be saved. A saved chart that can't be read can be
+  downloaded from the ⋯ menu, to mend by hand. A browser that crashes can lose a minute of edits.
+- A card with a handoff's dates shows the most that the handoff allows. Cards and lines are marked
+  with the trail only where they show the authority that it used, so a chart that's centered on
+  someone other than the requester may have no marks.
 - The sample's dates follow today's until it's edited. Its cases are offered only until then.
 
 ## The rules, and how they're checked
@@ -78,8 +92,8 @@ what a view passes to those functions, or what it draws.
 - An accepted change does just what it says, and leaves every other field and person alone. When
   someone leaves, their reports move to their manager, and the handoffs and dotted lines to them end.
 - A change is refused just when it would make the chart unsound, or what it edits has changed or
-  gone. The chart then stays as it was. That a form with two changes makes both or neither is only
-  tested.
+  gone. For a removal, that's the leaver's own record, and not who reports or hands off to them.
+  The chart then stays as it was. That a form with two changes makes both or neither is only tested.
 
 **Only tested.**
 
@@ -87,6 +101,8 @@ what a view passes to those functions, or what it draws.
   the calendar and the table are compared with a plain model, on generated charts of five people.
 - That each form proposes the right change. Each field is edited alone, and the whole chart is read
   back.
+- That someone new never gets the id of someone who has gone. Ids are random, so this is only very
+  likely.
 - The trail's words, the "Who's away" lanes, the chart's layout and lines, undo, saving, files, and
   edits from two tabs. So is that nothing outside the search panics.
 
