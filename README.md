@@ -19,39 +19,50 @@ It's written in Stet, whose pages are experimental, and it has been tried only i
     stet test --thorough --scripts
     stet release                     # Writes the site to site/dist.
 
-## Open questions about the brief
+## Rules
 
-Where the brief could be read two ways, the page takes the cautious one.
+These add to the brief in SPEC.md.
 
-- **Whose limit does a handoff never raise?** Anyone's. A stand-in gets the lowest of their own
-  limit, the limits of those before them in the chain, and any caps. So a stand-in whose own limit
-  is $0 can sign nothing. A manager who's reached later in their own right has their full limit.
-- **What if the requester is the stand-in, and has a stand-in too?** The request goes up. It never
-  passes through its requester to someone whom they chose.
-- **What does a dotted line allow?** Its lead is asked first, and only about a request that's
-  charged to the project. After the lead and their stand-ins, the "next manager" is the requester's.
-
-The brief doesn't forbid these, so the page and its proofs allow them.
-
-- **May someone sign for their own manager?** They can, as a project's lead or as the stand-in for
-  someone higher up. The alternative is to pass over everyone below the requester.
-- **May two people have the same name?** They can, and count as two. So someone who's entered twice
-  can sign for themselves. The alternative is to refuse a name that's taken.
+- **Nobody signs for someone above them.** Anyone who reports to the requester, directly or through
+  others, is passed over, as a stand-in or as a project's lead. A dotted line isn't reporting. Their
+  desk ends that line, whether they're in or away and whatever their limit, and the request goes to
+  the next approver. The trail marks the desk "Requester’s report", and the slip never quotes their
+  limit.
+- **A handoff raises nobody's limit.** A stand-in gets the lowest of their own limit, the limits of
+  those before them in the chain, and any caps. So a stand-in whose own limit is $0 can sign
+  nothing. A manager who's reached later in their own right has their full limit.
+- **A request never passes through its requester** to someone whom they chose. It goes up instead.
+- **A project's lead is asked first,** and only about a request that's charged to the project. After
+  the lead and their stand-ins, the "next manager" is the requester's.
+- **Two people may share a name.** While the name in a person's form is someone else's too, ignoring
+  case, accents and outer spaces, the form says so, with each namesake's title and manager. Save
+  still works.
 
 Some smaller rules:
 
 - A handoff is used only while its owner is away, and its dates include both ends.
+- A new handoff suggests the earliest run of days without a handoff, within one absence, that ends
+  on or after the request's date. It gives the whole run, or no dates if there's none.
 - Weekends are ordinary days, sums are in dollars, and a limit is for one request.
-- Someone with no manager can get a signature only by a dotted line.
+- Every field for a sum accepts one leading "$".
+- Someone with no manager can get a signature only by a dotted line, to someone who isn't below them.
 - A form or a removal is refused if another tab has changed what it edits, or renamed its person,
   since it was opened. Undo, Redo and replacing the chart are refused if this tab has missed a save.
-- Undo goes back 100 steps, and is lost at a reload or an edit in another tab.
 - A warning stays in sight while the chart can't be saved. A saved chart that can't be read can be
-  downloaded from the ⋯ menu, to mend by hand. A browser that crashes can lose a minute of edits.
-- A card with a handoff's dates shows the most that the handoff allows. Cards and lines are marked
-  with the trail only where they show the authority that it used, so a chart that's centered on
-  someone other than the requester may have no marks.
+  downloaded from the ⋯ menu, to mend by hand.
+- A card with a handoff's dates shows the most that the handoff allows.
 - The sample's dates follow today's until it's edited. Its cases are offered only until then.
+
+## Limits
+
+- People with the same name count as two, so someone who's entered twice, in spite of the form's
+  note, can sign for themselves.
+- Cards and lines are marked with the trail only where they show the authority that it used, so a
+  chart that's centered on someone other than the requester may have no marks.
+- Escape and a reload drop a form without asking.
+- A browser that crashes can lose the last minute of edits.
+- A removal checks only the leaver's own record for changes, and not who reports or hands off to them.
+- Undo goes back 100 steps, and is lost at a reload or an edit in another tab.
 
 ## The rules, and how they're checked
 
