@@ -16,8 +16,9 @@ pub type Ending =
   | signs
   | over_limit
   | own_request
-  | uncovered  // The last person is away, and has no stand-in that day.
-  | circle     // The last person's stand-in has had the request already.
+  | requesters_report  // The last person is below the requester, at any depth.
+  | uncovered          // The last person is away, and has no stand-in that day.
+  | circle             // The last person's stand-in has had the request already.
 
 // The first stop is the approver's, and each of the others stands in for the one before.
 pub data Attempt { stops: List<Stop>, ending: Ending } where not stops.is_empty()
@@ -46,7 +47,7 @@ pub fn ask(org: Org, request: Request, approver: Id) -> Attempt {
       and org.find(stop.person.id) == stop.person
       and (every earlier in stops { stop.limit <= earlier.limit })
       and match stops.last() {
-        some(previous) => is_handed_on(request, previous, stop)
+        some(previous) => is_handed_on(org, request, previous, stop)
         none => stop.limit == stop.person.limit
       }
 
@@ -55,6 +56,10 @@ pub fn ask(org: Org, request: Request, approver: Id) -> Attempt {
     // Every way out of the loop needs this.
     prove is_chain(org, request, stops)
     if stop.person.id == request.requester { return Attempt { stops, ending: :own_request } }
+    if org.is_below(stop.person.id, request.requester) {
+      return Attempt { stops, ending: :requesters_report }
+    }
+
     if not stop.person.is_away(request.day) {
       return Attempt {
         stops,
@@ -83,13 +88,13 @@ pub fn handed_on(limit: Limit, handoff: Handoff, stand_in: Person) -> Limit {
 
 // The rest of this file says what a right attempt is. It's only used in proofs.
 pub spec fn is_faithful(org: Org, request: Request, attempt: Attempt) -> Bool {
-  is_chain(org, request, attempt.stops) and ends_rightly(request, attempt)
+  is_chain(org, request, attempt.stops) and ends_rightly(org, request, attempt)
 }
 
 pub spec fn is_chain(org: Org, request: Request, stops: [Stop]) -> Bool {
   (every stop in stops { org.find(stop.person.id) == stop.person })
     and (if stops.size > 0 { stops[0].limit == stops[0].person.limit } else { true })
-    and (every at in 1..stops.size { is_handed_on(request, stops[at - 1], stops[at]) })
+    and (every at in 1..stops.size { is_handed_on(org, request, stops[at - 1], stops[at]) })
     and (every later in 0..stops.size {
       every earlier in 0..later {
         stops[earlier].person.id != stops[later].person.id
@@ -98,11 +103,12 @@ pub spec fn is_chain(org: Org, request: Request, stops: [Stop]) -> Bool {
     })
 }
 
-pub spec fn is_handed_on(request: Request, from: Stop, to: Stop) -> Bool {
+pub spec fn is_handed_on(org: Org, request: Request, from: Stop, to: Stop) -> Bool {
   handoff = from.person.handoff_on(request.day) else return false
 
   from.person.is_away(request.day)
     and from.person.id != request.requester
+    and not org.is_below(from.person.id, request.requester)
     and handoff.stand_in == to.person.id
     and to.limit <= from.limit
     and to.limit <= to.person.limit
@@ -110,14 +116,16 @@ pub spec fn is_handed_on(request: Request, from: Stop, to: Stop) -> Bool {
     and (to.limit == from.limit or to.limit == to.person.limit or to.limit == handoff.cap)
 }
 
-pub spec fn ends_rightly(request: Request, attempt: Attempt) -> Bool {
+pub spec fn ends_rightly(org: Org, request: Request, attempt: Attempt) -> Bool {
   Stop { person, limit } = attempt.last()
-  is_other = person.id != request.requester
+  is_report = org.is_below(person.id, request.requester)
+  is_other = person.id != request.requester and not is_report
   is_away = person.is_away(request.day)
   stand_in = person.handoff_on(request.day)?.stand_in
 
   match attempt.ending {
-    :own_request => not is_other
+    :own_request => person.id == request.requester
+    :requesters_report => is_report
     :signs => is_other and not is_away and request.amount <= limit
     :over_limit => is_other and not is_away and request.amount > limit
     :uncovered => is_other and is_away and stand_in is none

@@ -1,4 +1,4 @@
-import ./helpers { ann, away, bo, cleo, hand_to, lee, march, mia, small_org }
+import ./helpers { ann, away, bo, cleo, dev, hand_to, lee, march, mia, small_org }
 
 // Each person in `covers` is away for all of March, and has that handoff.
 fn org_with(covers: [(Id, Handoff)]) -> Org {
@@ -12,7 +12,10 @@ fn org_with(covers: [(Id, Handoff)]) -> Org {
 }
 
 fn ann_asks_mia(org: Org, amount: Amount = 100, day: Int = 7) -> Text {
-  attempt = ask(org, Request { requester: ann, amount, day: march(day) }, mia)
+  summary(ask(org, Request { requester: ann, amount, day: march(day) }, mia))
+}
+
+fn summary(attempt: Attempt) -> Text {
   stops = attempt.stops.map(stop => "{stop.person.name} {stop.limit.units / 100}")
   "{stops.join(", ")}: {attempt.ending.name}"
 }
@@ -58,4 +61,16 @@ test "a circle is noticed, whether or not the approver is part of it" {
   expect ann_asks_mia(org_with([to_lee, (lee, hand_to(mia, 5, 9))])) == "Mia 1000, Lee 1000: circle"
   org = org_with([to_lee, (lee, hand_to(bo, 5, 9)), (bo, hand_to(each(mia, lee), 5, 9))])
   expect ann_asks_mia(org) == "Mia 1000, Lee 1000, Bo 500: circle"
+}
+
+test "a report's desk ends the line, at any depth, in or away, and whatever their limit" {
+  to_bo = (cleo, hand_to(bo, 5, 9))
+  org = each(
+    org_with([to_bo]),
+    org_with([to_bo, (bo, hand_to(dev, 5, 9))]),
+    org_with([to_bo, (bo, hand_to(cleo, 5, 9))]),
+    org_with([to_bo, (bo, hand_to(lee, 20, 21))]),
+  )
+  request = Request { requester: each(mia, dev), amount: each(500, 501), day: march(7) }
+  expect summary(ask(org, request, cleo)) == "Cleo 50000, Bo 500: requesters_report"
 }

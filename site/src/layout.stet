@@ -116,7 +116,8 @@ fn Chart.add_beside(edit self, org: Org, center: Person, day: Date) {
 fn Chart.add_stand_ins(edit self, org: Org, at: Size, day: Date, stride: Int) {
   owner = copy @cards[at]
 
-  // A stranger's request follows the stand-ins to their end, since none of them is its requester.
+  // A stranger's request follows the stand-ins to their end, since none of them is its requester,
+  // or is below its requester.
   attempt = ask(org, Request { requester: org.unused_id(), amount: 1, day }, owner.person.id)
   var placed: List<Size> = [at]
   for depth in 1..attempt.stops.size {

@@ -84,13 +84,19 @@ pub fn signer_on(desks: [Desk], question: Question, day: Int) -> Int? {
   none
 }
 
+pub fn is_under(desks: [Desk], seat: Int, senior: Int) -> Bool {
+  if seat == 0 { return false }
+  boss = desks[seat].boss % seat
+  boss == senior or is_under(desks, boss, senior)
+}
+
 // This notices no circles and carries no limit along. It just gives up after ten desks.
 fn signer_for(desks: [Desk], question: Question, day: Int, approver: Int) -> Int? {
   Question { requester, cents, .. } = question
   var seat = approver
   for _ in 0..10 {
     Desk { limit, is_away, cover, .. } = desks[seat]
-    if seat == requester or cents > limit { break }
+    if seat == requester or is_under(desks, seat, requester) or cents > limit { break }
     if day > 3 or not is_away[day - 1] { return seat }
     if day < min(cover.from, cover.to) or day > max(cover.from, cover.to) { break }
     if cents > (cover.cap else cents) { break }

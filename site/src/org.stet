@@ -73,6 +73,9 @@ pub fn Org.managers_of(self, id: Id) -> List<Id> {
   above
 }
 
+// Whether someone reports to `senior`, directly or through others.
+pub fn Org.is_below(self, id: Id, senior: Id) -> Bool { @managers_of(id).has(senior) }
+
 pub fn Org.unused_id(self) -> Id {
   claim @find(result) is none
 

@@ -53,7 +53,5 @@ pub view PersonForm(existing: Person?, under: Id?, above: Id? = none, on.close) 
 }
 
 fn possible_managers(id: Id) -> List<Person> {
-  company.org.people.filter(
-    other => other.id != id and not company.org.managers_of(other.id).has(id)
-  )
+  company.org.people.filter(other => other.id != id and not company.org.is_below(other.id, id))
 }

@@ -84,6 +84,11 @@ pub fn route(org: Org, request: Request) -> Trail {
   // Nobody approves their own request, even as a stand-in.
   claim result.signer() != request.requester
 
+  // Nobody who reports to the requester, at any depth, signs or has anyone sign on their behalf.
+  claim if result.signing() is some(attempt) {
+    every stop in attempt.stops { not org.managers_of(stop.person.id).has(request.requester) }
+  }
+
   // Nobody signs while they're away, or for more than anyone whose authority they hold could have.
   claim if result.signing() is some(attempt) {
     not attempt.last().person.is_away(request.day)
@@ -106,6 +111,7 @@ pub fn route(org: Org, request: Request) -> Trail {
   claim if result.signer() is none {
     every id in line {
       id == request.requester
+        or org.is_below(id, request.requester)
         or org.person(id).is_away(request.day)
         or org.person(id).limit < request.amount
     }

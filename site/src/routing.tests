@@ -55,3 +55,36 @@ test "the signer is the one that a plain model finds" (desks: [Desk; 5]) {
     expect route(org, question.request()).signer() == model.signer_on(desks, question, question.day)
   }
 }
+
+test "a lead who reports to the requester is passed over, and so is the lead's stand-in" {
+  var org = small_org()
+  org.apply(mia, :dotted_line(none, DottedLine { project: "Kite", lead: lee }))
+  request = asks(mia, 10, project: "Kite")
+  expect summary(route(org, request)) == ["Lee requesters_report", "Dev signs"]
+  org.apply(lee, :absence(none, away(5, 9)))
+  org.apply(lee, :handoff(none, hand_to(cleo, 5, 9)))
+  expect summary(route(org, request)) == ["Lee requesters_report", "Dev signs"]
+}
+
+fn desks_on(trail: Trail) -> List<Text> {
+  trail.attempts.map(attempt => {
+    stops = attempt.stops.map(stop => "{stop.person.name} {stop.limit}")
+    "{stops.join(", ")}: {attempt.ending.name}"
+  })
+}
+
+test "a request that reaches no report goes as if its requester had none" (desks: [Desk; 5]) {
+  org = model.org_of(desks)
+  for question in model.all_questions() {
+    trail = route(org, question.request())
+    reached = trail.attempts.flat_map(attempt => attempt.stops.map(stop => stop.person.id))
+    if reached.any(seat => model.is_under(desks, seat, question.requester)) { continue }
+
+    var staff = copy org.people
+    for edit person in staff {
+      if person.manager == question.requester { person.manager = none }
+    }
+
+    expect desks_on(trail) == desks_on(route(Org.of(staff), question.request()))
+  }
+}

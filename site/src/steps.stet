@@ -6,20 +6,22 @@ import ./people { Id, Limit, Person, Span }
 import ./routing { Trail, project_lead }
 import ./wording { dates, dollars, short_date }
 
-pub table Outcome | label: Str       | tone: Literal {
-  away            | "Away"           | "warning"
-  circle          | "In a circle"    | "danger"
-  own_request     | "Own request"    | "danger"
-  over_limit      | "Over the limit" | "danger"
-  signs           | "Can sign"       | "success"
+pub table Outcome   | label: Str           | tone: Literal {
+  away              | "Away"               | "warning"
+  circle            | "In a circle"        | "danger"
+  own_request       | "Own request"        | "danger"
+  requesters_report | "Requester’s report" | "danger"
+  over_limit        | "Over the limit"     | "danger"
+  signs             | "Can sign"           | "success"
 }
 
 table outcome_of(ending: Ending) -> Outcome {
-  :uncovered   => :away
-  :circle      => :circle
-  :own_request => :own_request
-  :over_limit  => :over_limit
-  :signs       => :signs
+  :uncovered         => :away
+  :circle            => :circle
+  :own_request       => :own_request
+  :requesters_report => :requesters_report
+  :over_limit        => :over_limit
+  :signs             => :signs
 }
 
 // `approver` is whose authority this is, and `depth` is how many handoffs away from them.
@@ -81,10 +83,17 @@ fn why_it_ends(org: Org, request: Request, attempt: Attempt) -> Text {
     :signs => "Is in, and may sign up to {dollars(stop.limit)}.{source_of_limit(attempt)}"
     :over_limit => "Is in, but may sign only up to {dollars(stop.limit)}.{source_of_limit(attempt)}"
     :own_request => "Nobody approves their own request, even as a stand-in."
+    :requesters_report => why_passed_over(org, stop.person, request.requester)
     :uncovered => why_away(org, stop.person, request.day)
     :circle =>
       "{why_away(org, stop.person, request.day)} That leads back to a desk it has already left."
   }
+}
+
+fn why_passed_over(org: Org, person: Person, requester: Id) -> Text {
+  manager = person.manager else panic("a report has a manager")
+  through = if manager == requester { "" } else { " through {org.person(manager).name}" }
+  "Reports to {org.person(requester).name}{through}, and nobody signs for someone above them."
 }
 
 // This is blank if the limit is the person's own.

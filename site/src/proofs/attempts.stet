@@ -28,8 +28,10 @@ proof fn same_ending(org: Org, request: Request, one: Attempt, other: Attempt) {
     same_stop(org, request, one.stops, other.stops, depth)
   }
 
-  prove if at + 1 < one.stops.size { is_handed_on(request, one.stops[at], one.stops[at + 1]) }
-  prove if at + 1 < other.stops.size { is_handed_on(request, other.stops[at], other.stops[at + 1]) }
+  prove if at + 1 < one.stops.size { is_handed_on(org, request, one.stops[at], one.stops[at + 1]) }
+  prove if at + 1 < other.stops.size {
+    is_handed_on(org, request, other.stops[at], other.stops[at + 1])
+  }
 }
 
 proof fn same_stop(org: Org, request: Request, one: [Stop], other: [Stop], at: Int) {
