@@ -27,8 +27,10 @@ pub fn Attempt.approver(self) -> read Person { @stops[0].person }
 
 pub fn Attempt.last(self) -> read Stop { @stops[@stops.size - 1] }
 
-pub fn ask(org: Org, request: Request, approver: Id) -> Attempt {
+// `seniors` are known to be above the requester, which saves a climb from each of their desks.
+pub fn ask(org: Org, request: Request, approver: Id, seniors: [Id] = []) -> Attempt {
   require org.has(approver)
+  proved require every senior in seniors { not org.is_below(senior, request.requester) }
 
   claim result.approver().id == approver
   claim is_faithful(org, request, result)
@@ -56,7 +58,7 @@ pub fn ask(org: Org, request: Request, approver: Id) -> Attempt {
     // Every way out of the loop needs this.
     prove is_chain(org, request, stops)
     if stop.person.id == request.requester { return Attempt { stops, ending: :own_request } }
-    if org.is_below(stop.person.id, request.requester) {
+    if not seniors.has(stop.person.id) and org.is_below(stop.person.id, request.requester) {
       return Attempt { stops, ending: :requesters_report }
     }
 

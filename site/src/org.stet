@@ -46,13 +46,17 @@ pub fn Org.reports_of(self, id: Id) -> List<Person> {
 
 // Everyone above a person, from their own manager to the top.
 pub fn Org.managers_of(self, id: Id) -> List<Id> {
+  require @has(id)
+
   claim result.first() == @person(id).manager
   claim every at in 0..result.size { result.get(at + 1) == @person(result[at]).manager }
   claim every manager in result { @has(manager) }
 
   // Nobody is above themselves, and the climb meets nobody twice.
   claim not result.has(id) and result.all_distinct(manager => manager)
+  claim every manager in result { depth(@people, manager) < depth(@people, id) }
   claim terminates
+  claim never panics
 
   proof managers_are_higher(@people)
   var above = List<Id>(), next = @person(id).manager
@@ -74,7 +78,12 @@ pub fn Org.managers_of(self, id: Id) -> List<Id> {
 }
 
 // Whether someone reports to `senior`, directly or through others.
-pub fn Org.is_below(self, id: Id, senior: Id) -> Bool { @managers_of(id).has(senior) }
+pub fn Org.is_below(self, id: Id, senior: Id) -> Bool {
+  claim terminates
+  claim never panics
+
+  @has(id) and @managers_of(id).has(senior)
+}
 
 pub fn Org.unused_id(self) -> Id {
   claim @find(result) is none

@@ -122,10 +122,12 @@ pub fn route(org: Org, request: Request) -> Trail {
     no_other_way(org, request, tried)
   }
 
+  to_ask = approvers(org, request)
+  seniors = to_ask[if project_lead(org, request) is none { 0 } else { 1 }..]
   var attempts = List<Attempt>()
-  for approver in approvers(org, request) {
+  for approver in to_ask {
     prove org.has(approver)
-    attempt = ask(org, request, approver)
+    attempt = ask(org, request, approver, seniors: seniors)
     attempts.push(attempt)
     if attempt.ending == :signs { break }
   }
