@@ -7,8 +7,7 @@ import ./attempts { Attempt, Request }
 import ./company
 import ./coverage { next_chance }
 import ./people { Id }
-import ./routing { approvers }
-import ./steps { Step }
+import ./steps { Step, why_waiting_fails }
 import ./wording { dollars, short_date }
 
 pub view Slip() {
@@ -46,8 +45,6 @@ view Signature(attempt: Attempt) {
 }
 
 view NoSignature(request: Request) {
-  live highest = approvers(company.org, request).map(id => company.org.person(id).limit).max()
-
   <p class="stamp danger">"Stuck"</p>
   <h2 class="signature unsigned">"Nobody can sign"</h2>
   if next_chance(company.org, request) is some(day) {
@@ -55,12 +52,8 @@ view NoSignature(request: Request) {
       "It has to wait {time.days_between(request.day, day).with_noun("day", "days")}."
     </p>
     <button on.click={asking.pick_day(day)}>"Go to {short_date(day, request.day)}"</button>
-  } else if @highest is some(limit) {
-    <p class="standing">
-      "Waiting won’t help. The highest limit among the approvers is {dollars(limit)}."
-    </p>
   } else {
-    <p class="standing">"There’s no manager to ask, and nobody approves their own request."</p>
+    <p class="standing">{why_waiting_fails(company.org, request)}</p>
   }
 }
 

@@ -1,7 +1,7 @@
 // Takes a request from one approver to the next, until someone can sign it.
 import ./attempts { Attempt, Request, Stop, ask, can_be_signed, is_faithful, no_other_way }
 import ./org { Org }
-import ./people { Id, Person }
+import ./people { Id, Limit, Person }
 
 pub data Trail { attempts: List<Attempt> }
 
@@ -54,6 +54,21 @@ pub fn approvers(org: Org, request: Request) -> List<Id> {
   managers = org.managers_of(request.requester)
   lead = project_lead(org, request) else return managers
   [lead] + managers.filter(manager => manager != lead)
+}
+
+// The most that any approver could sign, leaving out a lead who's passed over.
+pub fn highest_limit(org: Org, request: Request) -> Limit? {
+  spec line = approvers(org, request)
+  claim if result is some(limit) {
+    any id in line { not org.is_below(id, request.requester) and org.person(id).limit == limit }
+  }
+
+  claim every id in line {
+    org.is_below(id, request.requester) or (result is some(limit) and org.person(id).limit <= limit)
+  }
+
+  allowed = approvers(org, request).filter(id => not org.is_below(id, request.requester))
+  allowed.map(id => org.person(id).limit).max()
 }
 
 pub fn route(org: Org, request: Request) -> Trail {

@@ -3,8 +3,10 @@ import time { Date }
 import ./attempts { Attempt, Ending, Request }
 import ./org { Org }
 import ./people { Id, Limit, Person, Span }
-import ./routing { Trail, project_lead }
+import ./routing { Trail, highest_limit, project_lead }
 import ./wording { dates, dollars, short_date }
+
+const report_rule = "and nobody signs for someone above them."
 
 pub table Outcome   | label: Str           | tone: Literal {
   away              | "Away"               | "warning"
@@ -83,17 +85,18 @@ fn why_it_ends(org: Org, request: Request, attempt: Attempt) -> Text {
     :signs => "Is in, and may sign up to {dollars(stop.limit)}.{source_of_limit(attempt)}"
     :over_limit => "Is in, but may sign only up to {dollars(stop.limit)}.{source_of_limit(attempt)}"
     :own_request => "Nobody approves their own request, even as a stand-in."
-    :requesters_report => why_passed_over(org, stop.person, request.requester)
+    :requesters_report => "Reports to {way_up(org, stop.person, request.requester)}, {report_rule}"
     :uncovered => why_away(org, stop.person, request.day)
     :circle =>
       "{why_away(org, stop.person, request.day)} That leads back to a desk it has already left."
   }
 }
 
-fn why_passed_over(org: Org, person: Person, requester: Id) -> Text {
+// Names the requester, and the report's own manager if that's someone else.
+fn way_up(org: Org, person: Person, requester: Id) -> Text {
   manager = person.manager else panic("a report has a manager")
   through = if manager == requester { "" } else { " through {org.person(manager).name}" }
-  "Reports to {org.person(requester).name}{through}, and nobody signs for someone above them."
+  "{org.person(requester).name}{through}"
 }
 
 // This is blank if the limit is the person's own.
@@ -143,4 +146,24 @@ fn onward_from(trail: Trail, turn: Int) -> Text? {
   if trail.attempts[turn].ending == :signs { return none }
   next = trail.attempts.get(turn + 1) else return "There’s nobody else to ask"
   "On to the next manager, {next.approver().name}"
+}
+
+// This is for a request that nobody can sign, on its own day or on any later one.
+pub fn why_waiting_fails(org: Org, request: Request) -> Text {
+  highest = highest_limit(org, request)
+  if project_lead(org, request) is some(id) and org.is_below(id, request.requester) {
+    lead = org.person(id)
+    why = "{lead.name} reports to {way_up(org, lead, request.requester)}, {report_rule}"
+    limit = highest else return "Waiting won’t help. {why} There’s no manager to ask."
+    return "Waiting won’t help. {why} {shortfall(request, limit, "the other approvers")}"
+  }
+
+  limit = highest else return "There’s no manager to ask, and nobody approves their own request."
+  "Waiting won’t help. {shortfall(request, limit, "the approvers")}"
+}
+
+fn shortfall(request: Request, highest: Limit, among: Str) -> Text {
+  // An absence can run to the last day that there is.
+  if request.amount <= highest { return "Everyone who could sign is away from then on." }
+  "The highest limit among {among} is {dollars(highest)}."
 }

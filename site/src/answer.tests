@@ -1,0 +1,133 @@
+// What the page shows when a request reaches someone who reports to its requester.
+import test_tabs { BrowserTab, css }
+import ./page_helpers { center_on, open_form, signature, type_days }
+
+with test_tabs
+
+const sam = "Sam Okafor, Senior designer"
+
+fn ask_as(tab: BrowserTab, name: Str, day: Int) {
+  tab.type("Who’s asking", name)
+  tab.press("enter")
+  tab.type("Date", "2027-03-{day.zero_pad(2)}")
+}
+
+fn trail(tab: BrowserTab) -> Text {
+  (names, marks) = (tab.texts(css(".trail .who")), tab.texts(css(".trail .badge")))
+  List.filled_by(names.size, at => "{names[at].cut(' ').0} ({marks[at]})").join(", ")
+}
+
+fn with_handoff_to_sam(owner: Str) -> BrowserTab {
+  tab = open_form(owner, "Add a handoff")
+  tab.type("Who stands in", sam)
+  type_days(tab, 17, 19)
+  tab.click("Save")
+  tab
+}
+
+fn charged_to_board(requester: Str, lead: Str) -> BrowserTab {
+  tab = open_form(requester, "Add a dotted line")
+  tab.type("Project", "Board")
+  tab.type("Who leads it", lead)
+  tab.click("Save")
+  ask_as(tab, requester, 1)
+  tab.type("Charged to", "Board")
+  tab
+}
+
+fn revise(tab: BrowserTab, name: Str, field: Str, typed: Str) {
+  center_on(tab, name)
+  tab.click("Edit")
+  tab.type(field, typed)
+  tab.click("Save")
+}
+
+test "Sam doesn't sign for his own manager, in any part of the page" {
+  tab = with_handoff_to_sam("Marcus")
+  ask_as(tab, "Priya", 18)
+  expect trail(tab) == "Marcus (Away), Sam (Requester’s report), Helena (Away)"
+  expect tab.is_visible("Reports to Priya Raman, and nobody signs for someone above them.")
+  expect signature(tab) == "Nobody can sign"
+  expect tab.is_visible("Nobody can sign Mar 17 – Mar 19") and tab.count(css(".day.stuck")) == 3
+  expect tab.texts(css(".reached b")) == ["Marcus Bell", "Helena Voss", "Sam Okafor"]
+  expect tab.texts(css(".reached .step-number")) == ["1", "3", "2"]
+  expect tab.count(css(".person.signer")) == 0
+
+  tab.click("Everyone")
+  row = tab.texts(css("tbody b")).find("Priya Raman") else panic("everyone has a row")
+  expect tab.texts(css("tbody td:not(:first-child)"))[4 * row + 2..4 * row + 4] == ["Nobody", "3"]
+  tab.click("Go to Mar 20")
+  expect signature(tab) == "Marcus Bell"
+}
+
+test "Sam signs for a colleague, and for Priya once he no longer reports to her" {
+  tab = with_handoff_to_sam("Marcus")
+  ask_as(tab, "Tomás", 18)
+  expect signature(tab) == "Sam Okafor"
+  revise(tab, "Sam", "Manager", "Wen Zhao, Hardware manager")
+  ask_as(tab, "Priya", 18)
+  expect trail(tab) == "Marcus (Away), Sam (Can sign)"
+}
+
+test "a report's report is passed over, whatever their limit" {
+  tab = with_handoff_to_sam("Helena")
+  ask_as(tab, "Marcus", 18)
+  tab.type("Amount", each("2400", "9000"))
+  expect trail(tab) == "Helena (Away), Sam (Requester’s report)"
+  expect tab.texts(css(".reason"))[1]
+    == "Reports to Marcus Bell through Priya Raman, and nobody signs for someone above them."
+  tab.click("Go to Mar 20")
+  expect signature(tab) == "Ingrid Solberg"
+}
+
+test "a request doesn't go on to a report's stand-in" {
+  tab = open_form("Marcus", "Add time away")
+  type_days(tab, 1, 2)
+  tab.type("Stand-in for these days", "Tomás Reyes, Deputy manager")
+  tab.click("Save")
+  ask_as(tab, "Priya", 1)
+  expect trail(tab) == "Marcus (Away), Tomás (Requester’s report), Helena (Can sign)"
+
+  // The chart draws Tomás's handoff to Wen, but not as part of this request.
+  expect tab.texts(css(".reached b")) == ["Marcus Bell", "Helena Voss", "Tomás Reyes"]
+  expect tab.count(css(".lines .taken.handoff")) == 1
+}
+
+test "a dotted line to the requester isn't reporting" {
+  tab = open_form("Wen", "Edit Priya Raman, Mar 9 – Mar 11, up to $5,000")
+  tab.type("Who stands in", sam)
+  tab.click("Save")
+  ask_as(tab, "Noor", 10)
+  expect signature(tab) == "Sam Okafor" and tab.is_visible("On behalf of Wen Zhao, up to $2,500")
+}
+
+test "a lead signs for the person at the top only if they aren't below them" {
+  tab = charged_to_board("Helena", "Ingrid Solberg, Finance director")
+  expect trail(tab) == "Ingrid (Requester’s report)"
+  expect tab.texts(css(".standing")) == [
+    "Waiting won’t help. Ingrid Solberg reports to Helena Voss, and nobody signs for someone above them. There’s no manager to ask.",
+  ]
+  revise(tab, "Ingrid", "Manager", "Nobody")
+  expect signature(tab) == "Ingrid Solberg"
+}
+
+test "the highest limit that the slip quotes leaves out a lead who's passed over" {
+  tab = charged_to_board("Priya", sam)
+  revise(tab, "Sam", "Spending limit", "500000")
+  tab.type("Amount", each("100000.01", "600000"))
+  expect tab.texts(css(".standing")) == [
+    "Waiting won’t help. Sam Okafor reports to Priya Raman, and nobody signs for someone above them. The highest limit among the other approvers is $100,000.",
+  ]
+  revise(tab, "Sam", "Manager", "Nobody")
+  tab.type("Amount", "600000")
+  expect tab.is_visible("Waiting won’t help. The highest limit among the approvers is $500,000.")
+}
+
+test "the slip doesn't blame a limit that's high enough" {
+  tab = open_form("Helena", "Edit Travel, Mar 17 – Mar 21")
+  tab.type("Last day", "9999-12-31")
+  tab.click("Save")
+  ask_as(tab, "Marcus", 22)
+  tab.type("Amount", "100000")
+  expect tab.is_visible("Waiting won’t help. Everyone who could sign is away from then on.")
+}
