@@ -1,3 +1,4 @@
+import text_search
 import unicode
 import ./asking
 import ./company
@@ -37,6 +38,7 @@ pub view PersonForm(existing: Person?, under: Id?, above: Id? = none, on.close) 
     on.close={on.close()}
   >
     <label>"Name" <input autofocus autocomplete="off" value={edit @name}/></label>
+    <Namesakes name={@name} id={@id}/>
     <label>"Title" <input autocomplete="off" value={edit @title}/></label>
     <PersonSelect
       label="Manager"
@@ -50,6 +52,25 @@ pub view PersonForm(existing: Person?, under: Id?, above: Id? = none, on.close) 
       sum={edit @limit}
     />
   </ChangeDialog>
+}
+
+// People may share a name, so this only warns.
+view Namesakes(name: Str, id: Id) {
+  live typed = plain_spelling(name)
+  live others = company.org.people.filter(it => it.id != id and plain_spelling(it.name) == @typed)
+
+  for other in @others {
+    <p class="alert warning namesake" role="status">{already_here(other)}</p>
+  }
+}
+
+fn plain_spelling(name: Str) -> Text { text_search.fold(unicode.name_key(name)) }
+
+fn already_here(person: Person) -> Text {
+  var parts: List<Text> = [person.name]
+  if not person.title.is_empty() { parts.push(person.title) }
+  if person.manager is some(id) { parts.push("under {company.org.person(id).name}") }
+  "{parts.join(", ")}{if parts.size > 1 { "," } else { "" }} is already in the chart."
 }
 
 fn possible_managers(id: Id) -> List<Person> {
