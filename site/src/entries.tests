@@ -22,6 +22,26 @@ test "a new handoff closes the days of a gap that it covers" {
   expect tab.is_visible("Nobody can sign Mar 17 and Mar 19")
 }
 
+test "a new handoff suggests the next days away that have no stand-in" {
+  (name, day, first, last) = each(
+    ("Priya", "2027-03-01", "2027-03-17", "2027-03-20"),
+    ("Marcus", "2027-03-01", "2027-03-17", "2027-03-19"),
+    ("Wen", "2027-03-01", "", ""),
+    ("Sam", "2027-03-01", "", ""),
+    ("Marcus", "2027-03-18", "2027-03-17", "2027-03-19"),
+    ("Marcus", "2027-03-20", "", ""),
+  )
+  tab = open_tab("/")
+  tab.type("Date", day)
+  center_on(tab, name)
+  tab.click("Add a handoff")
+  expect tab.value("First day") == first and tab.value("Last day") == last
+
+  tab.type("Who stands in", "Grace Kim, Controller")
+  tab.click("Save")
+  expect tab.count(css("dialog")) == (if first == "" { 1 } else { 0 })
+}
+
 test "a stand-in with a higher limit is shown only the limit that they borrow" {
   tab = open_form("Priya", "Edit Wen Zhao, Mar 9 – Mar 13, up to $5,000")
   expect tab.texts(css(".effect"))[0].starts_with("Wen Zhao could sign up to $5,000.")
@@ -32,6 +52,7 @@ test "a form says what's wrong, and keeps what was typed" {
   tab.click("Save")
   expect tab.is_visible("Choose who stands in.")
   tab.type("Who stands in", "Noor Haddad, Staff engineer")
+  type_days(tab, 1, 13)
   expect tab.has_text(css(".effect"), "time away of their own")
   tab.click("Save")
   expect tab.is_visible("Two handoffs from one person can’t share a day.")

@@ -67,9 +67,9 @@ pub view AbsenceForm(person: Person, before: Absence?, on.close) {
 }
 
 pub view HandoffForm(person: Person, before: Handoff?, on.close) {
-  live suggested = before?.days else person.absence_on(asking.day)?.days
-  var first: Date? = @suggested?.first else asking.day
-  var last: Date? = @suggested?.last else asking.day
+  live suggested = before?.days else person.next_uncovered(asking.day)
+  var first = @suggested?.first
+  var last = @suggested?.last
   var stand_in = before?.stand_in
   var cap = before?.cap
 

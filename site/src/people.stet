@@ -16,6 +16,26 @@ pub fn Span.overlaps(self, other: Span) -> Bool {
   @has(other.first) or other.has(@first)
 }
 
+// What's left of these days once the other's are taken out, as up to two runs.
+fn Span.without(self, other: Span) -> List<Span> {
+  claim every run in result {
+    @has(run.first) and @has(run.last) and not run.overlaps(other)
+  }
+
+  if not @overlaps(other) { return [self] }
+
+  var left = List<Span>()
+  if other.first.plus_days(-1) is some(last) and @first <= last {
+    left.push(Span { first: @first, last })
+  }
+
+  if other.last.plus_days(1) is some(first) and first <= @last {
+    left.push(Span { first, last: @last })
+  }
+
+  left
+}
+
 pub table Reason | label: Str | phrase: Str {
   vacation       | "Vacation" | "on vacation"
   travel         | "Travel"   | "traveling"
@@ -64,6 +84,28 @@ pub fn Person.handoff_on(self, day: Date) -> Handoff? {
   }
 
   @handoffs.first_where(handoff => handoff.days.has(day))
+}
+
+// The earliest whole run of days without a handoff, in one absence, that ends on or after `day`.
+pub fn Person.next_uncovered(self, day: Date) -> Span? {
+  // A handoff for these days would be used, and wouldn't be refused for sharing a day.
+  claim if result is some(run) {
+    day <= run.last
+      and (any absence in @absences { absence.days.has(run.first) and absence.days.has(run.last) })
+      and every handoff in @handoffs { not run.overlaps(handoff.days) }
+  }
+
+  var runs = @absences.map(absence => absence.days)
+  for at, handoff in @handoffs {
+    invariant every run in runs {
+      (any absence in @absences { absence.days.has(run.first) and absence.days.has(run.last) })
+        and every earlier in @handoffs[..at] { not run.overlaps(earlier.days) }
+    }
+
+    runs = runs.flat_map(run => run.without(handoff.days))
+  }
+
+  runs.filter(run => day <= run.last).min_by(run => run.first)
 }
 
 pub fn Person.lead_of(self, project: Str) -> Id? {

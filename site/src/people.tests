@@ -18,3 +18,74 @@ test "spans overlap if they share even one day" {
   expect days(1, 5).overlaps(days(5, 9)) and days(3, 4).overlaps(days(1, 9))
   expect not days(1, 5).overlaps(days(6, 9))
 }
+
+// Whether a day is outside any span, starts a new one, or continues the one before.
+type Mark = outside | starts | continues
+
+fn spans_of(marks: [Mark]) -> List<Span> {
+  var spans = List<Span>()
+  for at, mark in marks {
+    if mark == :continues and at > 0 and marks[at - 1] != :outside {
+      spans[spans.size - 1].last = march(at + 1)
+    } else if mark != :outside {
+      spans.push(days(at + 1, at + 1))
+    }
+  }
+
+  spans
+}
+
+fn uncovered_by_walking(person: Person, from: Int) -> Span? {
+  for start in from..=9 {
+    absence = person.absence_on(march(start)) else continue
+    if person.handoff_on(march(start)) is not none { continue }
+    var first: Int = start, last: Int = start
+    while first > absence.days.first.day and person.handoff_on(march(first - 1)) is none {
+      first -= 1
+    }
+
+    while last < absence.days.last.day and person.handoff_on(march(last + 1)) is none { last += 1 }
+    return days(first, last)
+  }
+
+  none
+}
+
+test "the next uncovered run is the one that a walk through the days finds" (
+  absent: [Mark; 8],
+  covered: [Mark; 8],
+  is_reversed: Bool,
+) {
+  var person = Person {
+    id: 1,
+    name: "Ann",
+    limit: 0,
+    absences: spans_of(absent).map(span => Absence { days: span, reason: :leave }),
+    handoffs: spans_of(covered).map(span => Handoff { stand_in: 2, days: span }),
+  }
+
+  if is_reversed {
+    person.absences.reverse()
+    person.handoffs.reverse()
+  }
+
+  for day in 1..=9 {
+    expect person.next_uncovered(march(day)) == uncovered_by_walking(person, day)
+  }
+}
+
+test "an uncovered run, or a handoff, may last until the end of time" {
+  end = Date { year: 9999, month: 12, day: 31 }
+  rest = Span { first: march(6), last: end }
+  var person = Person {
+    id: 1,
+    name: "Ann",
+    limit: 0,
+    absences: [Absence { days: Span { first: march(1), last: end }, reason: :leave }],
+    handoffs: [hand_to(2, 3, 5)],
+  }
+
+  expect person.next_uncovered(march(2)) == days(1, 2) and person.next_uncovered(end) == rest
+  person.handoffs.push(Handoff { stand_in: 2, days: rest })
+  expect person.next_uncovered(march(3)) is none
+}

@@ -1,7 +1,7 @@
 import test_tabs { BrowserTab, css, open_tab }
 import ./helpers { dev, small_org }
 import ./org { Org }
-import ./page_helpers { add_report, center_on, open_form, open_on, people_in, signature }
+import ./page_helpers { add_report, center_on, open_form, open_on, people_in, signature, type_days }
 
 with test_tabs
 
@@ -118,6 +118,7 @@ test "someone new doesn't inherit the request of a requester whose hiring was un
 test "a handoff that was meant for someone who left doesn't go to someone new" {
   (left, right) = (open_form("Sam", "Add a handoff"), open_tab("/"))
   left.type("Who stands in", "Grace Kim, Controller")
+  type_days(left, 1, 1)
   dismiss(right, "Grace")
   add_report(right, "Ola")
   before = people_in(right)
