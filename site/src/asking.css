@@ -1,7 +1,6 @@
 .request { display: grid; gap: 0.75rem }
 
 .fields { display: grid; grid-template-columns: repeat(4, minmax(0, 1fr)); gap: 0.75rem }
-.input:has(:invalid) { border-color: var(--destructive) }
 
 .stories { display: flex; flex-wrap: wrap; gap: 0.375rem; align-items: center }
 .stories span { margin-inline-end: 0.25rem; color: var(--muted-foreground); font-size: 0.8125rem }

@@ -8,13 +8,14 @@ import ./person_picker { PersonPicker }
 import ./routing { Trail, route }
 import ./sample { Story }
 import ./steps { Step, steps_of }
+import ./sum_input { SumInput, sum_in }
 
 const requester_key = "requester"
 
 var chosen_requester = Storage.get(:local, requester_key)?.to_int() else sample.requester
 var chosen_center = @chosen_requester
 var chosen_project: Text? = none
-var typed_amount: Amount? = sample.amount
+var typed_amount = "{sample.amount}"
 var typed_day: Date? = company.today
 
 // An edit to the chart can take away the chosen person or project.
@@ -27,9 +28,13 @@ pub live project =
 // The chart needs a day to show, even while the date is blank.
 pub live day = @typed_day else company.today
 
-pub live request = complete(@requester.id, @typed_amount, @typed_day, @project)
+live typed_sum = amount_in(@typed_amount)
+
+pub live request = complete(@requester.id, @typed_sum, @typed_day, @project)
 pub live trail = @request.map(it => route(company.org, it)) else Trail { attempts: [] }
 pub live told = @request.map(it => steps_of(company.org, it, @trail)) else List<Step>()
+
+fn amount_in(typed: Str) -> Amount? { Amount.of(try sum_in(typed)) }
 
 fn complete(id: Id, amount: Amount?, date: Date?, purpose: Text?) -> Request? {
   Request { requester: id, amount: try amount, day: try date, project: purpose }
@@ -50,7 +55,7 @@ pub fn center_on(id: Id) { @chosen_center = id }
 
 fn fill_in(wanted: Request) {
   ask_as(wanted.requester)
-  @typed_amount = wanted.amount
+  @typed_amount = "{wanted.amount}"
   @typed_day = wanted.day
   @chosen_project = wanted.project
 }
@@ -64,10 +69,7 @@ pub view RequestForm() {
       </label>
       <label>
         "Amount"
-        <span class="input">
-          <span aria-hidden="true">"$"</span>
-          <input aria-label="Amount" inputmode="decimal" value={edit @typed_amount}/>
-        </span>
+        <SumInput label="Amount" typed={edit @typed_amount} is_readable={@typed_sum is not none}/>
       </label>
       <label>"Date" <input type="date" value={edit @typed_day}/></label>
       <label>

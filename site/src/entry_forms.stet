@@ -4,7 +4,7 @@ import unicode
 import ./asking
 import ./attempts { handed_on }
 import ./company
-import ./form_parts { ChangeDialog, PersonSelect, Proposal, SumField }
+import ./form_parts { ChangeDialog, PersonSelect, Proposal, SumField, limit_in }
 import ./org { Change }
 import ./people { Absence, DottedLine, Handoff, Id, Person, Reason, Span }
 import ./wording { dollars }
@@ -71,11 +71,16 @@ pub view HandoffForm(person: Person, before: Handoff?, on.close) {
   var first = @suggested?.first
   var last = @suggested?.last
   var stand_in = before?.stand_in
-  var cap = before?.cap
+  var typed_cap = (before?.cap).map(sum => "{sum}") else ""
+  live cap = limit_in(@typed_cap)
 
   fn proposal() -> Proposal {
     id = @stand_in else return :unready("Choose who stands in.")
     days = span_of(@first, @last) else return :unready(bad_dates)
+    if @cap is none and not @typed_cap.is_blank() {
+      return :unready("Enter a cap of 0 or more, such as 250 or 1200.50, or leave it blank.")
+    }
+
     :ready([:handoff(before, Handoff { stand_in: id, days, cap: @cap })])
   }
 
@@ -95,7 +100,7 @@ pub view HandoffForm(person: Person, before: Handoff?, on.close) {
     <SumField
       label="Cap"
       hint="Optional. A cap can lower the limit, but never raise it."
-      sum={edit @cap}
+      typed={edit @typed_cap}
     />
     if @stand_in is some(id) and span_of(@first, @last) is some(days) {
       <Effect person={person} handoff={Handoff { stand_in: id, days, cap: @cap }}/>

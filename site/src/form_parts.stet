@@ -6,6 +6,7 @@ import ./org { Change }
 import ./people { Id, Limit, Person }
 import ./person_picker { by_name }
 import ./problems { Problem }
+import ./sum_input { SumInput, sum_in }
 
 // What a form would do if it were saved now, or why it can't be.
 pub type Proposal = ready(List<Change>) | unready(Text)
@@ -70,13 +71,12 @@ pub view PersonSelect(label: Str, blank: Str, among: List<Person>, edit chosen: 
   </label>
 }
 
-pub view SumField(label: Str, hint: Str, edit sum: Limit?) {
+pub fn limit_in(typed: Str) -> Limit? { Limit.of(try sum_in(typed)) }
+
+pub view SumField(label: Str, hint: Str, edit typed: Text) {
   <label>
     {label}
-    <span class="input">
-      <span aria-hidden="true">"$"</span>
-      <input aria-label={label} inputmode="decimal" value={edit @sum}/>
-    </span>
+    <SumInput label={label} typed={edit @typed} is_readable={limit_in(@typed) is not none}/>
     <small>{hint}</small>
   </label>
 }

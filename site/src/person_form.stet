@@ -2,9 +2,9 @@ import text_search
 import unicode
 import ./asking
 import ./company
-import ./form_parts { ChangeDialog, PersonSelect, Proposal, SumField }
+import ./form_parts { ChangeDialog, PersonSelect, Proposal, SumField, limit_in }
 import ./org { Details }
-import ./people { Id, Limit, Person }
+import ./people { Id, Person }
 
 // Edits `existing`, or else adds someone. The form starts out with them reporting to `under`.
 // Someone new becomes the manager of `above`.
@@ -14,10 +14,10 @@ pub view PersonForm(existing: Person?, under: Id?, above: Id? = none, on.close) 
   var name = existing?.name else ""
   var title = existing?.title else ""
   var manager = under
-  var limit: Limit? = existing?.limit else 0
+  var limit = "{existing?.limit else 0}"
 
   fn proposal() -> Proposal {
-    most = @limit else return :unready("Enter a spending limit, which may be 0.")
+    most = limit_in(@limit) else return :unready("Enter a spending limit, which may be 0.")
     details = Details {
       name: unicode.trim(@name),
       title: unicode.trim(@title),
@@ -49,7 +49,7 @@ pub view PersonForm(existing: Person?, under: Id?, above: Id? = none, on.close) 
     <SumField
       label="Spending limit"
       hint="The most they may approve in one request, even as a stand-in."
-      sum={edit @limit}
+      typed={edit @limit}
     />
   </ChangeDialog>
 }

@@ -1,0 +1,1 @@
+.input:has([aria-invalid="true"]) { border-color: var(--destructive) }
