@@ -44,7 +44,8 @@ Some smaller rules:
 - A new handoff suggests the earliest run of days without a handoff, within one absence, that ends
   on or after the request's date. It gives the whole run, or no dates if there's none.
 - Weekends are ordinary days, sums are in dollars, and a limit is for one request.
-- Every field for a sum accepts one leading "$".
+- Every field for a sum accepts one leading "$", and commas between thousands. Cents may follow a
+  comma too, if the browser's language writes them so. Text that isn't a sum stays, marked in red.
 - Someone with no manager can get a signature only by a dotted line, to someone who isn't below them.
 - A form or a removal is refused if another tab has changed what it edits, or renamed its person,
   since it was opened. Undo, Redo and replacing the chart are refused if this tab has missed a save.
@@ -73,6 +74,8 @@ what a view passes to those functions, or what it draws.
 `route`, which the page calls, and its helpers.
 
 - Nobody approves their own request, even as a stand-in.
+- No request is signed by anyone who reports to its requester, at any depth, or on such a person's
+  behalf. Their desk ends that line, and nobody else is passed over as a report.
 - A handoff applies only between its stated dates, and only while its owner is away.
 - A handoff never raises a spending limit. What's signed is within the limit of the signer, the
   limits of those they stand in for, and every cap between them.
@@ -83,6 +86,8 @@ what a view passes to those functions, or what it draws.
 - The first person reached who can sign is the answer. It's "nobody" only if no approver can sign,
   and nor can any stand-in that these rules lead to.
 - The search always ends, and never panics.
+- The "highest limit" that's worked out for the slip is the highest among the approvers who don't
+  report to the requester. Which reason the slip gives is only tested.
 
 **Proved of other days,** in `coverage.stet`.
 
@@ -92,7 +97,7 @@ what a view passes to those functions, or what it draws.
 - The day that a stuck request is offered is the earliest later one that has a signer. If none is
   offered, no later day has one.
 
-**Proved of charts and edits,** in `problems.stet` and `org.stet`.
+**Proved of charts and edits,** in `problems.stet`, `org.stet` and `people.stet`.
 
 - Every chart is sound. It has at least one person, each with a name and an id of their own.
   Reporting lines have no circles, everyone who's named exists, and nobody is their own stand-in or
@@ -105,11 +110,17 @@ what a view passes to those functions, or what it draws.
 - A change is refused just when it would make the chart unsound, or what it edits has changed or
   gone. For a removal, that's the leaver's own record, and not who reports or hands off to them.
   The chart then stays as it was. That a form with two changes makes both or neither is only tested.
+- Any dates that are suggested for a new handoff are within one absence, share no day with another
+  handoff, and end on or after the request's date. That they're the earliest such run, are all of
+  it, and are given whenever there is one, is only tested, against a walk through the days.
 
 **Only tested.**
 
 - That the page asks about what was typed, and shows what was found. The slip, the trail, the chart,
   the calendar and the table are compared with a plain model, on generated charts of five people.
+- That a request which reaches none of its requester's reports has the trail that it would have if
+  they had none.
+- The note about a shared name, and the reading of sums.
 - That each form proposes the right change. Each field is edited alone, and the whole chart is read
   back.
 - That someone new never gets the id of someone who has gone. Ids are random, so this is only very
@@ -125,6 +136,7 @@ what a view passes to those functions, or what it draws.
 | attempts, routing, coverage | Who signs, on one day and on many |
 | proofs/ | The lemmas behind the claims about who signs |
 | steps, wording, layout, drawing | The trail's words and the chart's geometry |
+| sums | Reading a sum that's typed |
 | sample, chart_file | The first chart, and the file format |
 | company, asking, screen | The page's state |
 | The rest | Views, starting from app.stet |
