@@ -60,7 +60,9 @@ pub fn approvers(org: Org, request: Request) -> List<Id> {
 pub fn highest_limit(org: Org, request: Request) -> Limit? {
   spec line = approvers(org, request)
   claim if result is some(limit) {
-    any id in line { not org.is_below(id, request.requester) and org.person(id).limit == limit }
+    any id in line {
+      not org.is_below(id, request.requester) and org.person(id).limit == limit
+    }
   }
 
   claim every id in line {
