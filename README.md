@@ -23,6 +23,15 @@ It's written in Stet, whose pages are experimental, and it has been tried only i
 
 These add to the brief in SPEC.md.
 
+- **Nobody is asked on a closed day,** which is a holiday or a weekday that the company doesn't work.
+  The slip says "Closed" and names the holiday, or else the weekday. A closed day isn't a stuck day,
+  and two stuck days are one gap if only closed days lie between. The week has at least one working
+  day, each holiday has a name, and no two holidays share a day.
+- **A person is away on their days off,** which are weekdays that they never work, whether they're
+  an approver or a stand-in. A handoff covers the days off within its dates. Where an absence covers
+  the day too, the page gives the absence.
+- **A closed or stuck request is offered the earliest later day with a signer,** however far off,
+  and that signer is named. The wait is in calendar days.
 - **Nobody signs for someone above them.** Anyone who reports to the requester, directly or through
   others, is passed over, as a stand-in or as a project's lead. A dotted line isn't reporting. Their
   desk ends that line, whether they're in or away and whatever their limit, and the request goes to
@@ -40,10 +49,16 @@ These add to the brief in SPEC.md.
 
 Some smaller rules:
 
-- A handoff is used only while its owner is away, and its dates include both ends.
+- A handoff is used only while its owner is away, and its dates include both ends, as a holiday's
+  do. Its form says that it wouldn't be used just when each of its days is closed or finds its
+  owner in.
 - A new handoff suggests the earliest run of days without a handoff, within one absence, that ends
-  on or after the request's date. It gives the whole run, or no dates if there's none.
-- Weekends are ordinary days, sums are in dollars, and a limit is for one request.
+  on or after the request's date and isn't all closed days. It gives the whole run, or no dates if
+  there's none.
+- "Who's away" includes days off, and leaves out closed days.
+- A chart from before there were working days opens with all seven, no holidays and no days off.
+  The sample and a new chart work Monday to Friday.
+- Sums are in dollars, and a limit is for one request.
 - Every field for a sum accepts one leading "$", and commas between thousands. Cents may follow a
   comma too, if the browser's language writes them so. Text that isn't a sum stays, marked in red.
 - Someone with no manager can get a signature only by a dotted line, to someone who isn't below them.
@@ -52,7 +67,10 @@ Some smaller rules:
 - A warning stays in sight while the chart can't be saved. A saved chart that can't be read can be
   downloaded from the ⋯ menu, to mend by hand.
 - A card with a handoff's dates shows the most that the handoff allows.
-- The sample's dates follow today's until it's edited. Its cases are offered only until then.
+- The sample's dates count from this week's Monday until it's edited. Its cases are offered only
+  until then.
+- On a phone, the chart opens with the signer's card in sight. A trail that's cut off at the
+  window's foot says that there's more.
 
 ## Limits
 
