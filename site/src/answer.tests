@@ -124,7 +124,7 @@ test "the highest limit that the slip quotes leaves out a lead who's passed over
 }
 
 test "the slip doesn't blame a limit that's high enough" {
-  tab = open_form("Helena", "Edit Travel, Mar 17 – Mar 21")
+  tab = open_form("Helena", "Edit Travel, Mar 17 – Mar 23")
   tab.type("Last day", "9999-12-31")
   tab.click("Save")
   ask_as(tab, "Marcus", 22)

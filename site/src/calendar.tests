@@ -51,7 +51,7 @@ test "the strip follows the request's project, and agrees with the slip" {
 test "a larger amount widens the gap" {
   tab = open_tab("/")
   tab.type("Amount", "40000")
-  expect tab.is_visible("Nobody can sign Mar 17 – Mar 21")
+  expect tab.is_visible("Nobody can sign Mar 17 – Mar 23")
 }
 
 test "a stuck request offers the next day that works" {

@@ -14,8 +14,8 @@ table Dialog  | opener: Str                    | closer: Str {
   details     | "Edit"                         | "Save"
   new_manager | "Add a manager"                | "Save"
   new_report  | "Add a report"                 | "Save"
-  absence     | "Edit Travel, Mar 17 – Mar 21" | "Save"
-  handoff     | "Edit Ingrid Solberg, Mar 20 – Mar 21, up to $30,000" | "Save"
+  absence     | "Edit Travel, Mar 17 – Mar 23" | "Save"
+  handoff     | "Edit Ingrid Solberg, Mar 20 – Mar 23, up to $30,000" | "Save"
   dotted_line | "Add a dotted line"            | "Save"
   removal     | "Remove"                       | "Remove them"
 }

@@ -66,14 +66,14 @@ test "a form says what's wrong, and keeps what was typed" {
 }
 
 test "a cap that can't be read isn't saved as no cap" {
-  tab = open_form("Helena", "Edit Ingrid Solberg, Mar 20 – Mar 21, up to $30,000")
+  tab = open_form("Helena", "Edit Ingrid Solberg, Mar 20 – Mar 23, up to $30,000")
   tab.type("Cap", each("20k", "-1"))
   tab.click("Save")
   expect tab.count(css("dialog")) == 1
   tab.type("Cap", "20000")
   tab.click("Save")
   expect tab.texts(css(".profile li small"))
-    == ["Mar 17 – Mar 21", "Mar 20 – Mar 21, up to $20,000"]
+    == ["Mar 17 – Mar 23", "Mar 20 – Mar 23, up to $20,000"]
 }
 
 test "moving or deleting time away brings someone back" {

@@ -11,10 +11,11 @@ test "each row has that person's own signer and stuck days, with the worst first
   cells = tab.texts(css("tbody td:not(:first-child)"))
   rows = List.filled_by(12, at => "{names[at]}: {cells[4 * at..4 * at + 4].join(" / ")}")
   expect rows[0] == "Helena Voss: In / $100,000 / Nobody / 28"
-  expect rows[1] == "Ingrid Solberg: In / $50,000 / Helena Voss / 5"
+  expect rows[1] == "Ingrid Solberg: In / $50,000 / Helena Voss / 7"
   expect rows.has("Sam Okafor: In / $2,500 / Marcus Bell / 3")
   expect rows.has("Tomás Reyes: In / $3,000 / Sam Okafor / 3")
-  expect rows.has("Noor Haddad: Leave / $4,000 / Wen Zhao / 0")
+  expect rows.has("Priya Raman: Vacation / $5,000 / Marcus Bell / 3")
+  expect rows.has("Noor Haddad: In / $4,000 / Wen Zhao / 0")
 }
 
 test "a row leads to its person in the chart, and so does a name in the trail" {

@@ -15,15 +15,15 @@ const tomas = 5
 const sam = 6
 const grace = 11
 
-const capped_handoff = "Edit Ingrid Solberg, Mar 20 – Mar 21, up to $30,000"
+const capped_handoff = "Edit Ingrid Solberg, Mar 20 – Mar 23, up to $30,000"
 
 fn sample_people() -> List<Person> { sample.company(march(1)).people }
 
 test "changing one field of a handoff keeps the others, including its cap" {
   tab = open_form("Helena", capped_handoff)
-  was = Handoff { stand_in: ingrid, days: days(20, 21), cap: 30_000 }
+  was = Handoff { stand_in: ingrid, days: days(20, 23), cap: 30_000 }
   (field, typed, now) = each(
-    ("First day", "2027-03-18", Handoff { ..was, days: days(18, 21) }),
+    ("First day", "2027-03-18", Handoff { ..was, days: days(18, 23) }),
     ("Last day", "2027-03-20", Handoff { ..was, days: days(20, 20) }),
     ("Who stands in", "Grace Kim, Controller", Handoff { ..was, stand_in: grace }),
     ("Cap", "0", Handoff { ..was, cap: 0 }),
@@ -48,11 +48,11 @@ test "a handoff keeps its own dates, though its owner is away for longer" {
 }
 
 test "changing one field of an absence keeps the others, and the handoffs" {
-  tab = open_form("Helena", "Edit Travel, Mar 17 – Mar 21")
+  tab = open_form("Helena", "Edit Travel, Mar 17 – Mar 23")
   (field, typed, now) = each(
-    ("First day", "2027-03-18", Absence { days: days(18, 21), reason: :travel }),
+    ("First day", "2027-03-18", Absence { days: days(18, 23), reason: :travel }),
     ("Last day", "2027-03-25", Absence { days: days(17, 25), reason: :travel }),
-    ("Reason", "Leave", Absence { days: days(17, 21), reason: :leave }),
+    ("Reason", "Leave", Absence { days: days(17, 23), reason: :leave }),
   )
   tab.type(field, typed)
   tab.click("Save")
@@ -110,7 +110,7 @@ test "a stand-in who's chosen with new time away gets just those days" {
 }
 
 test "time away isn't saved if the handoff that comes with it is refused" {
-  tab = open_form("Helena", "Delete Travel, Mar 17 – Mar 21")
+  tab = open_form("Helena", "Delete Travel, Mar 17 – Mar 23")
   before = people_in(tab)
   tab.click("Add time away")
   type_days(tab, 21, 22)
@@ -153,7 +153,7 @@ test "a form that was left open can't bring back a cap that another tab has lowe
   left.click("Save")
   expect left.is_visible("This has changed since you opened it. Cancel, and look at it again.")
   expect people_in(right)[helena].handoffs
-    == [Handoff { stand_in: ingrid, days: days(20, 21), cap: 100 }]
+    == [Handoff { stand_in: ingrid, days: days(20, 23), cap: 100 }]
 }
 
 test "a form that was left open can't bring back a limit that another tab has lowered" {

@@ -1,4 +1,5 @@
-// The company that the page starts with. Its dates count from today, so it's never out of date.
+// The company that the page starts with. Its dates count from this week's Monday, so it's never out
+// of date, and each of its cases always falls on the same weekday.
 import time { Date }
 import ./attempts { Amount, Request }
 import ./org { Org }
@@ -49,7 +50,7 @@ pub fn company(today: Date) -> Org {
 
 fn absences_of(staff: Staff, today: Date) -> List<Absence> {
   match staff {
-    :helena => [away(today, 16, 20, :travel)]
+    :helena => [away(today, 16, 22, :travel)]
     :marcus => [away(today, 14, 18, :travel)]
     :priya => [away(today, -2, 12, :vacation), away(today, 16, 19, :travel)]
     :wen => [away(today, 8, 10, :travel)]
@@ -61,7 +62,7 @@ fn absences_of(staff: Staff, today: Date) -> List<Absence> {
 
 fn handoffs_of(staff: Staff, today: Date) -> List<Handoff> {
   match staff {
-    :helena => [Handoff { ..hand_to(:ingrid, today, 19, 20), cap: 30_000 }]
+    :helena => [Handoff { ..hand_to(:ingrid, today, 19, 22), cap: 30_000 }]
     :marcus => [hand_to(:wen, today, 14, 15)]
     :priya => [
       hand_to(:tomas, today, -2, 4),
@@ -84,17 +85,17 @@ fn dotted_lines_of(staff: Staff) -> List<DottedLine> {
 }
 
 // Requests that each show one of the rules at work.
-pub table Story | label: Str               | days_ahead: Int | sum: Amount | project: Str? {
-  deputy        | "The deputy is away too" | 0               | amount      | none
-  own           | "Sam is the stand-in"    | 6               | amount      | none
-  circle        | "Stand-ins in a circle"  | 9               | amount      | none
-  limit         | "A borrowed limit"       | 11              | 7_500       | none
-  dotted        | "A dotted line"          | 0               | amount      | "Lighthouse"
-  gap           | "Nobody’s in"            | 17              | amount      | none
+pub table Story | label: Str               | from_monday: Int | sum: Amount | project: Str? {
+  deputy        | "The deputy is away too" | 0                | amount      | none
+  own           | "Sam is the stand-in"    | 7                | amount      | none
+  circle        | "Stand-ins in a circle"  | 9                | amount      | none
+  limit         | "A borrowed limit"       | 11               | 7_500       | none
+  dotted        | "A dotted line"          | 0                | amount      | "Lighthouse"
+  gap           | "Nobody’s in"            | 17               | amount      | none
 }
 
 pub fn Story.request(self, today: Date) -> Request {
-  Request { requester, amount: @sum, day: after(today, @days_ahead), project: @project }
+  Request { requester, amount: @sum, day: after_monday(today, @from_monday), project: @project }
 }
 
 fn away(today: Date, first: Int, last: Int, reason: Reason) -> Absence {
@@ -106,9 +107,9 @@ fn hand_to(stand_in: Staff, today: Date, first: Int, last: Int) -> Handoff {
 }
 
 fn span(today: Date, first: Int, last: Int) -> Span {
-  Span { first: after(today, first), last: after(today, last) }
+  Span { first: after_monday(today, first), last: after_monday(today, last) }
 }
 
-fn after(today: Date, days: Int) -> Date {
-  today.plus_days(days) else panic("today is far from the year 9999")
+fn after_monday(today: Date, days: Int) -> Date {
+  today.monday().plus_days(days) else panic("today is far from the year 9999")
 }

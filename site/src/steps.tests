@@ -40,14 +40,14 @@ test "a handoff that just misses the day is mentioned, unless it's for another a
   expect steps.map(step => step.reason) == [
     "Is traveling Mar 17 – Mar 20, with no stand-in that day.",
     "Is traveling Mar 15 – Mar 19, with no stand-in that day. The handoff to Wen Zhao ended on Mar 16.",
-    "Is traveling Mar 17 – Mar 21, with no stand-in that day. The handoff to Ingrid Solberg doesn’t start until Mar 20.",
+    "Is traveling Mar 17 – Mar 23, with no stand-in that day. The handoff to Ingrid Solberg doesn’t start until Mar 20.",
   ]
   expect steps[2].onward == "There’s nobody else to ask"
 }
 
 test "a cap is put down to whoever set it" {
   steps = told(Request { requester: sample.requester, amount: 30_000.50, day: march(20) })
-  expect steps[2].reason.ends_with("for Mar 20 – Mar 21, capped at $30,000.")
+  expect steps[2].reason.ends_with("for Mar 20 – Mar 23, capped at $30,000.")
   expect steps[3].reason
     == "Is in, but may sign only up to $30,000. That’s the cap on Helena Voss’s handoff."
 }

@@ -3,7 +3,7 @@ import ./page_helpers { open_form, signature }
 
 with test_tabs
 
-const capped_handoff = "Edit Ingrid Solberg, Mar 20 – Mar 21, up to $30,000"
+const capped_handoff = "Edit Ingrid Solberg, Mar 20 – Mar 23, up to $30,000"
 
 test "the amount may have one dollar sign, but not two" {
   tab = open_tab("/")
@@ -24,7 +24,7 @@ test "a cap may have one dollar sign, but not two, and not by itself" {
 
   tab.type("Cap", "$1,000")
   tab.click("Save")
-  expect tab.is_visible("Mar 20 – Mar 21, up to $1,000")
+  expect tab.is_visible("Mar 20 – Mar 23, up to $1,000")
 }
 
 test "a limit may have one dollar sign, but not two" {
