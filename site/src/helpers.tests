@@ -1,6 +1,7 @@
 import time { Date }
 import ./org { Org }
 import ./people { Absence, Handoff, Id, Limit, Person, Span }
+import ./schedule { Holiday }
 
 pub fn march(day: Int) -> Date { Date.of(2027, 3, day) else panic("March has 31 days") }
 
@@ -12,6 +13,10 @@ pub fn away(first: Int, last: Int) -> Absence {
 
 pub fn hand_to(stand_in: Id, first: Int, last: Int, cap: Limit? = none) -> Handoff {
   Handoff { stand_in, days: days(first, last), cap }
+}
+
+pub fn holiday(first: Int, last: Int, name: Str = "Fair") -> Holiday {
+  Holiday { name, days: days(first, last) }
 }
 
 // Cleo is at the top, then Dev, then Mia. Ann, Bo and Lee report to Mia.

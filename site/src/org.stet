@@ -1,21 +1,32 @@
 // An organization, and the ways to change it.
 import json { Json }
 import ./people { Absence, DottedLine, Handoff, Id, Limit, Person }
-import ./problems { Problem, depth, is_sound, managers_are_higher, problem_with }
+import ./problems {
+  Problem, depth, is_sound, is_sound_schedule, managers_are_higher, problem_in_schedule,
+  problem_with,
+}
+import ./schedule { Holiday, Schedule }
+import ./weekdays { Weekday }
 
-pub type Org { pub readonly people: List<Person> }
-  // The first of these is also run on a saved chart as it's read. The second is what it means.
+pub type Org { pub readonly people: List<Person>, pub readonly schedule: Schedule = Schedule {} }
+  // The first two are also run on a saved chart as it's read. The others are what they mean.
   claim problem_with(@people) is none
+  // allow(slow-guard): a company has few holidays, and the chart is the reader's own.
+  claim problem_in_schedule(@schedule) is none
   claim is_sound(@people)
+  claim is_sound_schedule(@schedule)
 
 pub Org is Json
 
-pub fn Org.of(take people: List<Person>) -> Org {
-  claim succeeds == is_sound(old people)
-  claim if succeeds { result.people == old people }
+pub fn Org.of(take people: List<Person>, take schedule: Schedule = Schedule {}) -> Org {
+  claim succeeds == (is_sound(old people) and is_sound_schedule(old schedule))
+  claim if succeeds {
+    result.people == old people and result.schedule == old schedule
+  }
 
   if problem_with(people) is some(problem) { fail problem }
-  Org { people }
+  if problem_in_schedule(schedule) is some(problem) { fail problem }
+  Org { people, schedule }
 }
 
 pub fn Org.find(self, id: Id) -> read Person? {
@@ -117,6 +128,7 @@ pub fn Org.apply(edit self, id: Id, change: Change) {
 
   // An accepted change does just what it says, and leaves the rest of the chart alone.
   claim if succeeds { is_carried_out(old @people, id, change, @people) }
+  claim @schedule == old @schedule
 
   // A change that leaves a sound chart is never refused.
   claim every wanted: List<Person> {
@@ -132,7 +144,7 @@ pub fn Org.apply(edit self, id: Id, change: Change) {
     has_one_outcome(@people, id, change, wanted, changed)
   }
 
-  self = Org.of(changed)
+  self = Org.of(changed, schedule: copy @schedule)
 }
 
 fn Org.people_after(self, id: Id, change: Change) -> List<Person> {
@@ -181,6 +193,36 @@ fn Org.without(self, id: Id, before: Person) -> List<Person> {
   others
 }
 
+// `before` means what it does in a Change.
+pub type ScheduleChange =
+  | week(before: List<Weekday>, after: List<Weekday>)
+  | holiday(before: Holiday?, after: Holiday?)
+
+pub fn Org.reschedule(edit self, change: ScheduleChange) {
+  claim if fails { identical(self, old self) }
+
+  // An accepted change does just what it says, and leaves the rest of the chart alone.
+  claim if succeeds { is_rescheduled(old @schedule, change, @schedule) }
+  claim @people == old @people
+
+  // A change that leaves a sound schedule is never refused.
+  claim every wanted: Schedule {
+    if is_rescheduled(old @schedule, change, wanted) and is_sound_schedule(wanted) { succeeds }
+  }
+
+  var changed = copy @schedule
+  match change {
+    :week(before, after) => {
+      if changed.week != before { fail Problem.out_of_date }
+      changed.week = after
+    }
+    :holiday(before, after) => exchange(edit changed.holidays, before, after)
+  }
+
+  if problem_in_schedule(changed) is some(problem) { fail problem }
+  @schedule = changed
+}
+
 fn exchange<T: Equal + Copy + Owned>(edit items: List<T>, before: T?, after: T?) {
   if before is some(seen) and not items.has(seen) { fail Problem.out_of_date }
   items.retain(item => before != item)
@@ -225,6 +267,15 @@ spec fn is_edited(was: Person, id: Id, change: Change, now: Person) -> Bool {
     :dotted_line(before, after) => now == Person { ..was, dotted_lines: now.dotted_lines }
       and is_exchanged(was.dotted_lines, before, after, now.dotted_lines)
     :hire(_) | :remove(_) => false
+  }
+}
+
+spec fn is_rescheduled(was: Schedule, change: ScheduleChange, now: Schedule) -> Bool {
+  match change {
+    :week(before, after) =>
+      was.week == before and now.week == after and now.holidays == was.holidays
+    :holiday(before, after) =>
+      now.week == was.week and is_exchanged(was.holidays, before, after, now.holidays)
   }
 }
 

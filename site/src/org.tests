@@ -1,4 +1,4 @@
-import ./helpers { ann, away, bo, cleo, dev, hand_to, lee, mia, small_org }
+import ./helpers { ann, away, bo, cleo, dev, hand_to, holiday, lee, mia, small_org }
 
 fn under(manager: Id?, name: Str = "New") -> Details {
   Details { name, title: "", manager, limit: 0 }
@@ -99,4 +99,40 @@ test "the last person can't leave" {
   var org = small_org()
   for id in [cleo, dev, mia, ann, bo] { org.apply(id, :remove(org.person(id))) }
   expect org.apply(lee, :remove(org.person(lee))) fails Problem.nobody
+}
+
+fn schedule_refusal(changes: [ScheduleChange]) -> Problem? {
+  var org = small_org()
+  for change in changes {
+    org.reschedule(change) catch problem { return problem }
+  }
+
+  none
+}
+
+test "a week needs a working day, and a holiday needs a name" {
+  expect schedule_refusal([:week(Schedule {}.week, [])]) == :no_working_day
+  expect schedule_refusal([:week(Schedule {}.week, [:sunday])]) is none
+  nameless = holiday(1, 1, name: each("", " ", "\u{a0}"))
+  expect schedule_refusal([:holiday(none, nameless)]) == :nameless_holiday
+}
+
+test "holidays may touch, but not overlap" {
+  first = ScheduleChange.holiday(none, holiday(3, 5))
+  clashing = each(holiday(5, 9), holiday(1, 3), holiday(1, 9), holiday(3, 5))
+  expect schedule_refusal([first, :holiday(none, clashing)]) == :holidays_overlap
+  expect schedule_refusal([first, :holiday(none, holiday(6, 9))]) is none
+  expect schedule_refusal([first, :holiday(holiday(3, 5), clashing)]) is none
+}
+
+test "a change to a week or a holiday that's no longer there is refused" {
+  change: ScheduleChange = each(:week([:monday], [:friday]), :holiday(holiday(1, 5), none))
+  expect schedule_refusal([change]) == :out_of_date
+}
+
+test "a change to a person keeps the schedule" {
+  var org = small_org()
+  org.reschedule(:holiday(none, holiday(3, 5)))
+  org.apply(mia, :remove(org.person(mia)))
+  expect org.schedule.holidays == [holiday(3, 5)]
 }

@@ -1,6 +1,7 @@
-// What stops a list of people from being an organization, or a change from being made.
+// What stops some people and a schedule from being an organization, or a change from being made.
 import unicode
 import ./people { Id, Person, Span }
+import ./schedule { Schedule }
 
 pub table Problem  | message: Str {
   nobody           | "A chart needs at least one person."
@@ -14,6 +15,9 @@ pub table Problem  | message: Str {
   handoffs_overlap | "Two handoffs from one person can’t share a day."
   no_project       | "A dotted line needs the name of its project."
   same_project     | "A person can have only one dotted line for each project."
+  no_working_day   | "The week needs at least one working day."
+  nameless_holiday | "A holiday needs a name."
+  holidays_overlap | "Two holidays can’t share a day."
   out_of_date      | "This has changed since you opened it. Cancel, and look at it again."
 }
 
@@ -52,6 +56,16 @@ fn problem_in_record(person: Person) -> Problem? {
   if any_overlap(person.handoffs.map(handoff => handoff.days)) { return :handoffs_overlap }
   if projects.has("") { return :no_project }
   if projects.size != person.dotted_lines.size { return :same_project }
+  none
+}
+
+pub fn problem_in_schedule(schedule: Schedule) -> Problem? {
+  claim (result is none) == is_sound_schedule(schedule)
+
+  Schedule { week, holidays } = schedule
+  if week.is_empty() { return :no_working_day }
+  if holidays.any(holiday => unicode.trim(holiday.name).is_empty()) { return :nameless_holiday }
+  if any_overlap(holidays.map(holiday => holiday.days)) { return :holidays_overlap }
   none
 }
 
@@ -124,6 +138,13 @@ pub spec fn is_sound_record(person: Person) -> Bool {
         unicode.name_key(earlier.project) != unicode.name_key(later.project)
       }
     })
+}
+
+pub spec fn is_sound_schedule(schedule: Schedule) -> Bool {
+  schedule.week.size > 0 and every at, later in schedule.holidays {
+    not unicode.trim(later.name).is_empty()
+      and every earlier in schedule.holidays[..at] { not earlier.days.overlaps(later.days) }
+  }
 }
 
 pub spec fn is_among(people: [Person], id: Id) -> Bool {

@@ -1,0 +1,26 @@
+// When the company works: its week, and its holidays.
+import time { Date }
+import ./people { Span }
+import ./weekdays { Weekday, weekday_of }
+
+pub data Holiday { name: Text, days: Span }
+
+// A chart that was saved before there were schedules gets these defaults, and so is never closed.
+pub data Schedule {
+  week: List<Weekday> = [:monday, :tuesday, :wednesday, :thursday, :friday, :saturday, :sunday],
+  holidays: List<Holiday> = [],
+}
+
+pub const monday_to_friday: List<Weekday> = [:monday, :tuesday, :wednesday, :thursday, :friday]
+
+pub fn Schedule.holiday_on(self, day: Date) -> Holiday? {
+  @holidays.first_where(holiday => holiday.days.has(day))
+}
+
+pub fn Schedule.is_closed(self, day: Date) -> Bool {
+  claim result
+    == ((every worked in @week { Int(worked) + 1 != day.weekday() })
+      or any holiday in @holidays { holiday.days.first <= day <= holiday.days.last })
+
+  not @week.has(weekday_of(day)) or @holiday_on(day) is not none
+}
