@@ -135,9 +135,10 @@ pub spec fn ends_rightly(org: Org, request: Request, attempt: Attempt) -> Bool {
   }
 }
 
-// Some chain of stand-ins that follows the rules leads from one of these approvers to a signature.
+// It's a working day, and some chain of stand-ins that follows the rules leads from one of these
+// approvers to a signature.
 pub spec fn can_be_signed(org: Org, request: Request, line: [Id]) -> Bool {
-  any attempt: Attempt {
+  not org.schedule.is_closed(request.day) and any attempt: Attempt {
     attempt.ending == :signs
       and line.has(attempt.approver().id)
       and is_faithful(org, request, attempt)

@@ -4,6 +4,7 @@ import ./attempts { Attempt, Request, can_be_signed, is_faithful }
 import ./org { Org }
 import ./people { Id, Person, Span }
 import ./routing { approvers, route }
+import ./turns { are_alike, days_to_try }
 
 part proofs/coverage
 
@@ -25,14 +26,16 @@ pub fn signer_on(org: Org, request: Request, day: Date) -> Id? {
 
 spec fn moved_to(request: Request, day: Date) -> Request { Request { ..request, day } }
 
+// The working days that have no signer.
 pub fn stuck_days(org: Org, request: Request, days: [Date]) -> List<Date> {
   spec line = approvers(org, request)
   claim every day in result { days.has(day) }
   claim every day in days {
-    result.has(day) != can_be_signed(org, moved_to(request, day), line)
+    result.has(day)
+      == (not org.schedule.is_closed(day) and not can_be_signed(org, moved_to(request, day), line))
   }
 
-  days.filter(day => signer_on(org, request, day) is none)
+  days.filter(day => not org.schedule.is_closed(day) and signer_on(org, request, day) is none)
 }
 
 pub data Run<T> { days: Span, value: T }
@@ -52,8 +55,7 @@ pub fn runs<T: Equal + Copy + Owned>(days: [Date], value_on: fn(Date) -> T) -> L
   found
 }
 
-// The first later day that has a signer. After the very next one, the answer can only change where
-// an absence or a handoff starts or stops, so those days are enough to search, however far off.
+// The first later day that has a signer, however far off.
 pub fn next_chance(org: Org, request: Request) -> Date? {
   require org.has(request.requester)
 
@@ -73,43 +75,30 @@ pub fn next_chance(org: Org, request: Request) -> Date? {
 
   proof day_after(request.day)
   tomorrow = try request.day.plus_days(1)
-  days = turning_days(org, tomorrow)
+  spans = spans_in(org)
+  days = days_to_try(tomorrow, spans)
   prove every day: Date {
-    if day > request.day and can_be_signed(org, moved_to(request, day), line) {
-      any turn in days {
-        tomorrow <= turn <= day and can_be_signed(org, moved_to(request, turn), line)
+    every twin in days {
+      if are_alike(spans, twin, day) and can_be_signed(org, moved_to(request, day), line) {
+        can_be_signed(org, moved_to(request, twin), line)
       }
     }
   } by {
-    works_from_a_turn(org, request, line, days, tomorrow, day)
+    works_on_twin(org, request, line, spans, twin, day)
   }
 
-  days.first_where(day => day > request.day and signer_on(org, request, day) is not none)
+  days.first_where(day => signer_on(org, request, day) is not none)
 }
 
-// Lists `start`, and each day when an absence or a handoff begins or has just ended, in order.
-fn turning_days(org: Org, start: Date) -> List<Date> {
-  claim result.has(start) and has_every_turn(org, result)
-  claim every at, later in result {
-    every earlier in result[..at] { earlier <= later }
-  }
+// The dates of every holiday, absence and handoff.
+fn spans_in(org: Org) -> List<Span> {
+  claim has_every_span(org, result)
 
-  turns = [start] + org.people.flat_map(turns_of)
-  days = Set.of(turns).keys().sorted()
-  prove every turn in turns { days.has(turn) }
-  prove every person in org.people {
-    every turn in turns_of(person) { days.has(turn) }
-  }
-
-  days
+  org.schedule.holidays.map(it => it.days) + org.people.flat_map(spans_of)
 }
 
-fn turns_of(person: Person) -> List<Date> {
-  claim every absence in person.absences { has_turns_of(absence.days, result) }
-  claim every handoff in person.handoffs { has_turns_of(handoff.days, result) }
-
-  spans = person.absences.map(it => it.days) + person.handoffs.map(it => it.days)
-  spans.map(span => span.first) + spans.filter_map(span => span.last.plus_days(1))
+fn spans_of(person: Person) -> List<Span> {
+  person.absences.map(it => it.days) + person.handoffs.map(it => it.days)
 }
 
 // Everyone whom the request would find away, on any of these days.

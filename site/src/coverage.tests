@@ -1,6 +1,6 @@
 import ./attempts { Amount }
-import ./helpers { ann, away, bo, cleo, dev, hand_to, march, mia, small_org }
-import ./model { Desk }
+import ./helpers { ann, away, bo, cleo, dev, hand_to, holiday, march, mia, small_org }
+import ./model { Desk, Rota }
 import ./sample
 
 test "a page has four whole weeks, before today as well as after" {
@@ -46,6 +46,37 @@ test "the next chance is the one that a plain model finds" (desks: [Desk; 5]) {
     )
     expect next_chance(org, question.request()) == expected.map(march)
   }
+}
+
+test "signers, stuck days and the next chance follow the model, whenever people work" (
+  desks: [Desk; 5],
+  rota: Rota,
+) {
+  org = model.org_of(desks, rota: rota)
+  dates = march(1).through(march(model.horizon))
+  for question in model.all_questions() {
+    request = question.request()
+    signers = dates.map(date => model.signer_on(desks, question, date.day, rota: rota))
+    expect signer_on(org, request, request.day) == signers[question.day - 1]
+    expect stuck_days(org, request, dates)
+      == dates.filter(date => signers[date.day - 1] is none and not rota.is_closed(date.day))
+    expect next_chance(org, request)
+      == dates.first_where(date => date > request.day and signers[date.day - 1] is not none)
+  }
+}
+
+test "the next chance is found after a holiday of centuries, and never after an endless one" {
+  request = Request { requester: ann, amount: 200, day: march(2) }
+  (last, expected) = each(
+    ("9000-01-03", Date.parse("9000-01-08")),
+    ("9999-12-28", Date.parse("9999-12-29")),
+    ("9999-12-29", none),
+  )
+  var org = small_org(), long = holiday(2, 2)
+  long.days.last = Date.parse(last) else panic("it's a date")
+  org.reschedule(:week(copy org.schedule.week, [:wednesday]))
+  org.reschedule(:holiday(none, long))
+  expect next_chance(org, request) == expected
 }
 
 type Values = List<Bool> where it.size <= 28

@@ -1,9 +1,11 @@
 // A plain model of who signs, and the small charts that it's tried on. They have few people, days
 // and sums, so that ties and circles are common.
 import ./attempts { Request }
-import ./helpers { away, hand_to, march }
+import ./helpers { away, hand_to, holiday, march }
 import ./org { Org }
 import ./people { Dollars, DottedLine, Limit, Person }
+import ./schedule { Schedule }
+import ./weekdays { Weekday }
 
 pub const project = "Kite"
 
@@ -14,6 +16,23 @@ pub type Price = Int where 1 <= it <= 3
 pub data Cover { stand_in: Seat, from: Day, to: Day, cap: Cents? }
 pub data Desk { boss: Seat, lead: Seat, limit: Cents, is_away: [Bool; 3], cover: Cover }
 pub data Question { requester: Seat, cents: Price, day: Day, is_for_project: Bool }
+
+// When people work. March 1 is a Monday, and a weekday is taken off if its die shows 4.
+pub type Die = Int where 1 <= it <= 4
+pub type FarDay = Int where 1 <= it <= 12
+pub data Break { from: FarDay, to: FarDay }
+pub data Rota { always_worked: Weekday, week: [Die; 7], holiday: Break? }
+
+pub const every_day = Rota { always_worked: :monday, week: [1; 7], holiday: none }
+
+// Every week is the same from the 13th, so a search can stop here.
+pub const horizon = 19
+
+pub fn Rota.is_closed(self, day: Int) -> Bool {
+  weekday = (day - 1) % 7
+  if @week[weekday] == 4 and weekday != Int(@always_worked) { return true }
+  @holiday is some(Break { from, to }) and from <= day <= to
+}
 
 pub fn Question.request(self) -> Request {
   Request {
@@ -39,8 +58,14 @@ pub fn all_questions() -> List<Question> {
   questions
 }
 
-pub fn org_of(desks: [Desk]) -> Org {
-  Org.of(List.filled_by(desks.size, seat => person_at(seat, desks[seat])))
+pub fn org_of(desks: [Desk], rota: Rota = every_day) -> Org {
+  var schedule = Schedule {}
+  schedule.week.retain(it => rota.week[Int(it)] != 4 or it == rota.always_worked)
+  if rota.holiday is some(Break { from, to }) and from <= to {
+    schedule.holidays.push(holiday(from, to))
+  }
+
+  Org.of(List.filled_by(desks.size, seat => person_at(seat, desks[seat])), schedule: schedule)
 }
 
 fn person_at(seat: Int, desk: Desk) -> Person {
@@ -69,7 +94,8 @@ fn person_at(seat: Int, desk: Desk) -> Person {
   person
 }
 
-pub fn signer_on(desks: [Desk], question: Question, day: Int) -> Int? {
+pub fn signer_on(desks: [Desk], question: Question, day: Int, rota: Rota = every_day) -> Int? {
+  if rota.is_closed(day) { return none }
   var approver: Int = question.requester
   if question.is_for_project
       and signer_for(desks, question, day, desks[approver].lead) is some(seat) {

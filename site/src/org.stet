@@ -11,9 +11,9 @@ import ./weekdays { Weekday }
 pub type Org { pub readonly people: List<Person>, pub readonly schedule: Schedule = Schedule {} }
   // The first two are also run on a saved chart as it's read. The others are what they mean.
   claim problem_with(@people) is none
-  // allow(slow-guard): a company has few holidays, and the chart is the reader's own.
   claim problem_in_schedule(@schedule) is none
   claim is_sound(@people)
+  // allow(slow-guard): a company has few holidays, and the chart is the reader's own.
   claim is_sound_schedule(@schedule)
 
 pub Org is Json

@@ -82,6 +82,10 @@ pub fn route(org: Org, request: Request) -> Trail {
 
   spec line = approvers(org, request)
   spec tried = result.attempts
+  spec is_closed = org.schedule.is_closed(request.day)
+
+  // Nobody is asked on a closed day.
+  claim if is_closed { tried.is_empty() }
 
   // The approvers are asked in order, and each one's stand-ins are followed by the rules.
   claim tried.size <= line.size
@@ -89,9 +93,9 @@ pub fn route(org: Org, request: Request) -> Trail {
     attempt.approver().id == line[at] and is_faithful(org, request, attempt)
   }
 
-  // The first signature ends the trail, and otherwise every approver is asked.
+  // The first signature ends the trail, and otherwise every approver is asked on a working day.
   claim every at in 0..tried.size - 1 { tried[at].ending != :signs }
-  claim if result.signer() is none { tried.size == line.size }
+  claim if result.signer() is none and not is_closed { tried.size == line.size }
 
   // Stand-ins who point at each other send the request on to the next approver.
   claim every at, attempt in tried {
@@ -112,6 +116,14 @@ pub fn route(org: Org, request: Request) -> Trail {
       and every stop in attempt.stops { request.amount <= stop.person.limit }
   }
 
+  // Nobody signs on a holiday, or on a weekday that the company doesn't work.
+  claim if result.signer() is not none {
+    (any worked in org.schedule.week { Int(worked) + 1 == request.day.weekday() })
+      and every holiday in org.schedule.holidays {
+        request.day < holiday.days.first or holiday.days.last < request.day
+      }
+  }
+
   // A signer's authority starts with an approver, and reaches them only by handoffs that allow it.
   claim if result.signing() is some(Attempt { stops, .. }) {
     line.has(stops[0].person.id)
@@ -124,8 +136,9 @@ pub fn route(org: Org, request: Request) -> Trail {
     }
   }
 
-  // A request is never left waiting while one of its approvers is in and could sign it.
-  claim if result.signer() is none {
+  // On a working day, a request is never left waiting while one of its approvers is in and could
+  // sign it.
+  claim if result.signer() is none and not is_closed {
     every id in line {
       id == request.requester
         or org.is_below(id, request.requester)
@@ -139,6 +152,7 @@ pub fn route(org: Org, request: Request) -> Trail {
     no_other_way(org, request, tried)
   }
 
+  if org.schedule.is_closed(request.day) { return Trail { attempts: [] } }
   to_ask = approvers(org, request)
   seniors = to_ask[if project_lead(org, request) is none { 0 } else { 1 }..]
   var attempts = List<Attempt>()

@@ -1,5 +1,5 @@
 import ./attempts { Amount }
-import ./helpers { ann, away, bo, cleo, dev, hand_to, lee, march, mia, small_org }
+import ./helpers { ann, away, bo, cleo, dev, hand_to, holiday, lee, march, mia, small_org }
 import ./model { Desk }
 import ./people { DottedLine }
 
@@ -19,6 +19,13 @@ test "a request climbs to the first manager whose limit covers it" {
 
 test "the person at the top can't sign for themselves" {
   expect route(small_org(), asks(cleo, 1)).attempts.is_empty()
+}
+
+test "nobody is asked on a closed day" {
+  var org = small_org()
+  org.reschedule(each(:holiday(none, holiday(7, 7)), :week(copy org.schedule.week, [:monday])))
+  expect route(org, asks(ann, 1)).attempts.is_empty()
+  expect route(org, Request { ..asks(ann, 1), day: march(8) }).signer() == mia
 }
 
 test "stand-ins who point at each other send the request up to the next manager" {

@@ -1,73 +1,52 @@
 // Why `next_chance` misses nothing, though it tries only a few days.
 part of coverage
 
-spec fn has_every_turn(org: Org, days: [Date]) -> Bool {
-  every person in org.people {
-    (every absence in person.absences { has_turns_of(absence.days, days) })
-      and (every handoff in person.handoffs { has_turns_of(handoff.days, days) })
-  }
-}
-
-spec fn has_turns_of(span: Span, days: [Date]) -> Bool {
-  days.has(span.first)
-    and (if span.last.plus_days(1) is some(after) { days.has(after) } else { true })
-}
-
 // The same people are away on both days, and the same handoffs apply.
-spec fn are_alike(org: Org, one: Date, other: Date) -> Bool {
+spec fn have_same_cover(org: Org, one: Date, other: Date) -> Bool {
   every person in org.people {
     person.is_away(one) == person.is_away(other)
       and person.handoff_on(one) == person.handoff_on(other)
   }
 }
 
-// If a day has a signer, then so has the latest turning day up to it.
-proof fn works_from_a_turn(
+// If a day has a signer, then so has any day that's like it.
+proof fn works_on_twin(
   org: Org,
   request: Request,
   line: [Id],
-  days: [Date],
-  start: Date,
+  spans: [Span],
+  twin: Date,
   day: Date,
 ) {
-  require can_be_signed(org, moved_to(request, day), line)
-  require days.has(start) and start <= day and has_every_turn(org, days)
-  require every at, later in days {
-    every earlier in days[..at] { earlier <= later }
+  require has_every_span(org, spans)
+
+  claim if are_alike(spans, twin, day) and can_be_signed(org, moved_to(request, day), line) {
+    can_be_signed(org, moved_to(request, twin), line)
   }
 
-  claim any turn in days {
-    start <= turn <= day and can_be_signed(org, moved_to(request, turn), line)
-  }
-
-  if days.last_where(it => it <= day) is some(turn) {
-    // No turning day lies between the two, so an attempt that suits one suits the other.
-    alike_until_a_turn(org, days, turn, day)
+  if are_alike(spans, twin, day) {
+    prove org.schedule.is_closed(twin) == org.schedule.is_closed(day)
+    prove have_same_cover(org, day, twin)
     prove every attempt: Attempt {
       if is_faithful(org, moved_to(request, day), attempt) {
-        is_faithful(org, moved_to(request, turn), attempt)
+        is_faithful(org, moved_to(request, twin), attempt)
       }
     } by {
-      alike_days_agree(org, request, day, turn, attempt)
+      alike_days_agree(org, request, day, twin, attempt)
     }
   }
 }
 
-proof fn alike_until_a_turn(org: Org, days: [Date], turn: Date, day: Date) {
-  require has_every_turn(org, days) and turn <= day
-  require every other in days { other <= turn or day < other }
-
-  claim are_alike(org, day, turn)
-
-  prove every span: Span {
-    if has_turns_of(span, days) { span.has(turn) == span.has(day) }
-  } by {
-    day_after(span.last)
-  }
+spec fn has_every_span(org: Org, spans: [Span]) -> Bool {
+  (every holiday in org.schedule.holidays { spans.has(holiday.days) })
+    and every person in org.people {
+      (every absence in person.absences { spans.has(absence.days) })
+        and (every handoff in person.handoffs { spans.has(handoff.days) })
+    }
 }
 
 proof fn alike_days_agree(org: Org, request: Request, one: Date, other: Date, attempt: Attempt) {
-  require are_alike(org, one, other) and is_faithful(org, moved_to(request, one), attempt)
+  require have_same_cover(org, one, other) and is_faithful(org, moved_to(request, one), attempt)
 
   claim is_faithful(org, moved_to(request, other), attempt)
 
