@@ -13,6 +13,7 @@ p, h2, ol { margin: 0 }
 }
 
 .slip:has(.unsigned) { border-top-color: var(--destructive) }
+.slip:has(.closed) { border-top-color: var(--muted-foreground) }
 .sum { padding-inline-end: 6rem; font: 700 2rem/1.2 var(--font-heading) }
 .for, .on, .standing { color: var(--muted-foreground) }
 
@@ -43,6 +44,8 @@ p, h2, ol { margin: 0 }
 .signature::before { content: "×" / ""; color: var(--muted-foreground); font: 1.25rem var(--font-sans) }
 .signature span { animation: write 0.6s ease-out }
 .unsigned { border-bottom-style: dashed; color: var(--destructive); font-size: 1.9rem }
+.closed { color: var(--muted-foreground) }
+.standing + .standing { margin-top: -0.5rem }
 
 @keyframes write {
   from { clip-path: inset(0 100% 0 0) }

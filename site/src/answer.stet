@@ -5,9 +5,10 @@ import time
 import ./asking
 import ./attempts { Attempt, Request }
 import ./company
-import ./coverage { next_chance }
+import ./coverage { next_chance, signer_on }
 import ./people { Id }
 import ./steps { Step, why_waiting_fails }
+import ./weekdays { weekday_of }
 import ./wording { dollars, short_date }
 
 pub view Slip() {
@@ -45,12 +46,21 @@ view Signature(attempt: Attempt) {
 }
 
 view NoSignature(request: Request) {
-  <p class="stamp danger">"Stuck"</p>
-  <h2 class="signature unsigned">"Nobody can sign"</h2>
+  if company.org.schedule.is_closed(request.day) {
+    <p class="stamp muted">"Closed"</p>
+    <h2 class="signature unsigned closed">
+      {company.org.schedule.holiday_on(request.day)?.name else weekday_of(request.day).label}
+    </h2>
+  } else {
+    <p class="stamp danger">"Stuck"</p>
+    <h2 class="signature unsigned">"Nobody can sign"</h2>
+  }
   if next_chance(company.org, request) is some(day) {
+    signer = signer_on(company.org, request, day) else panic("the day that's offered has a signer")
     <p class="standing">
       "It has to wait {time.days_between(request.day, day).with_noun("day", "days")}."
     </p>
+    <p class="standing">"{company.org.person(signer).name} can sign then."</p>
     <button on.click={asking.pick_day(day)}>"Go to {short_date(day, request.day)}"</button>
   } else {
     <p class="standing">{why_waiting_fails(company.org, request)}</p>

@@ -1,6 +1,9 @@
-// What the page shows when a request reaches someone who reports to its requester.
+// What the slip and the trail show when someone is passed over, or nobody is asked.
 import test_tabs { BrowserTab, css }
-import ./page_helpers { center_on, open_form, signature, type_days }
+import ./helpers { ann, holiday, small_org }
+import ./org { Org }
+import ./schedule { Schedule, monday_to_friday }
+import ./page_helpers { center_on, open_form, open_on, signature, type_days }
 
 with test_tabs
 
@@ -130,4 +133,16 @@ test "the slip doesn't blame a limit that's high enough" {
   ask_as(tab, "Marcus", 22)
   tab.type("Amount", "100000")
   expect tab.is_visible("Waiting won’t help. Everyone who could sign is away from then on.")
+}
+
+test "a closed slip names the holiday before the weekday, and who signs after it" {
+  schedule = Schedule { week: monday_to_friday, holidays: [holiday(7, 9)] }
+  tab = open_on(Org.of(small_org().people, schedule: schedule), ann)
+  (day, name, wait) = each((6, "Saturday", "4 days"), (7, "Fair", "3 days"), (9, "Fair", "1 day"))
+  tab.type("Date", "2027-03-0{day}")
+  expect tab.texts(css(".stamp")) == ["Closed"] and signature(tab) == name
+  expect tab.count(css(".trail")) == 0
+  expect tab.texts(css(".standing")) == ["It has to wait {wait}.", "Dev can sign then."]
+  tab.click("Go to Mar 10")
+  expect signature(tab) == "Dev"
 }

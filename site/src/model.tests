@@ -58,14 +58,19 @@ pub fn all_questions() -> List<Question> {
   questions
 }
 
-pub fn org_of(desks: [Desk], rota: Rota = every_day) -> Org {
+pub fn schedule_of(rota: Rota) -> Schedule {
   var schedule = Schedule {}
   schedule.week.retain(it => rota.week[Int(it)] != 4 or it == rota.always_worked)
   if rota.holiday is some(Break { from, to }) and from <= to {
     schedule.holidays.push(holiday(from, to))
   }
 
-  Org.of(List.filled_by(desks.size, seat => person_at(seat, desks[seat])), schedule: schedule)
+  schedule
+}
+
+pub fn org_of(desks: [Desk], rota: Rota = every_day) -> Org {
+  staff = List.filled_by(desks.size, seat => person_at(seat, desks[seat]))
+  Org.of(staff, schedule: schedule_of(rota))
 }
 
 fn person_at(seat: Int, desk: Desk) -> Person {

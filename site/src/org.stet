@@ -96,6 +96,8 @@ pub fn Org.is_below(self, id: Id, senior: Id) -> Bool {
   @has(id) and @managers_of(id).has(senior)
 }
 
+pub fn Org.never_closed(self) -> Org { Org { people: @people } }
+
 pub fn Org.unused_id(self) -> Id {
   claim @find(result) is none
 

@@ -1,6 +1,7 @@
 // When the company works: its week, and its holidays.
 import time { Date }
 import ./people { Span }
+import ./turns { days_to_try }
 import ./weekdays { Weekday, weekday_of }
 
 pub data Holiday { name: Text, days: Span }
@@ -23,4 +24,11 @@ pub fn Schedule.is_closed(self, day: Date) -> Bool {
       or any holiday in @holidays { holiday.days.first <= day <= holiday.days.last })
 
   not @week.has(weekday_of(day)) or @holiday_on(day) is not none
+}
+
+pub fn Schedule.works_during(self, span: Span) -> Bool {
+  claim result == any day: Date { span.has(day) and not @is_closed(day) }
+
+  days = days_to_try(span.first, @holidays.map(holiday => holiday.days))
+  days.any(day => day <= span.last and not @is_closed(day))
 }

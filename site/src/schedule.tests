@@ -1,4 +1,5 @@
-import ./helpers { holiday, march }
+import ./helpers { days, holiday, march }
+import ./model { FarDay, Rota }
 
 test "a day is closed if its weekday isn't worked, or if it's any day of a holiday" {
   schedule = Schedule { week: monday_to_friday, holidays: [holiday(2, 4), holiday(7, 8)] }
@@ -8,4 +9,12 @@ test "a day is closed if its weekday isn't worked, or if it's any day of a holid
 
 test "a chart that gives no schedule is never closed" (day: Date) {
   expect not Schedule {}.is_closed(day)
+}
+
+test "a span has a working day just when a walk through it finds one" (rota: Rota, first: FarDay) {
+  for last in first..=model.horizon {
+    span = days(first, last)
+    expect model.schedule_of(rota).works_during(span)
+      == span.first.through(span.last).any(date => not rota.is_closed(date.day))
+  }
 }

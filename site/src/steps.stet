@@ -1,11 +1,13 @@
 // Tells a trail in words, with a step for each desk that the request reached.
 import time { Date }
 import ./attempts { Attempt, Ending, Request }
+import ./coverage { next_chance, signer_on }
 import ./org { Org }
 import ./people { Id, Limit, Person, Span }
 import ./routing { Trail, highest_limit, project_lead }
 import ./wording { dates, dollars, short_date }
 
+const end_of_time = Date { year: 9999, month: 12, day: 31 }
 const report_rule = "and nobody signs for someone above them."
 
 pub table Outcome   | label: Str           | tone: Literal {
@@ -155,15 +157,26 @@ pub fn why_waiting_fails(org: Org, request: Request) -> Text {
     lead = org.person(id)
     why = "{lead.name} reports to {way_up(org, lead, request.requester)}, {report_rule}"
     limit = highest else return "Waiting won’t help. {why} There’s no manager to ask."
-    return "Waiting won’t help. {why} {shortfall(request, limit, "the other approvers")}"
+    return "Waiting won’t help. {why} {shortfall(org, request, limit, "the other approvers")}"
   }
 
   limit = highest else return "There’s no manager to ask, and nobody approves their own request."
-  "Waiting won’t help. {shortfall(request, limit, "the approvers")}"
+  "Waiting won’t help. {shortfall(org, request, limit, "the approvers")}"
 }
 
-fn shortfall(request: Request, highest: Limit, among: Str) -> Text {
-  // An absence can run to the last day that there is.
-  if request.amount <= highest { return "Everyone who could sign is away from then on." }
-  "The highest limit among {among} is {dollars(highest)}."
+fn shortfall(org: Org, request: Request, highest: Limit, among: Str) -> Text {
+  if request.amount > highest {
+    return "The highest limit among {among} is {dollars(highest)}."
+  }
+
+  // An absence or a holiday can run to the last day that there is.
+  open = org.never_closed()
+  if signer_on(open, request, request.day) is none and next_chance(open, request) is none {
+    "Everyone who could sign is away from then on."
+  } else if request.day.plus_days(1) is some(first)
+      and org.schedule.works_during(Span { first, last: end_of_time }) {
+    "Everyone who could sign is away on every later working day."
+  } else {
+    "There’s no later working day."
+  }
 }

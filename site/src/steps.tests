@@ -1,7 +1,9 @@
 import messages
-import ./helpers { march }
+import ./helpers { cleo, dev, march, small_org }
+import ./people { Absence }
 import ./routing { route }
 import ./sample { Story }
+import ./schedule { Holiday }
 
 with Intl = messages.English {}
 
@@ -51,6 +53,32 @@ test "a cap is put down to whoever set it" {
   expect steps[3].reason
     == "Is in, but may sign only up to $30,000. That’s the cap on Helena Voss’s handoff."
 }
+
+test "the reason that waiting won't help tells closed days from time away" {
+  // Only Cleo signs for Dev. Each number is when something starts that never ends.
+  (closed_from, away_from, reason) = each(
+    (some(5), none, "There’s no later working day."),
+    (some(6), some(5), "Everyone who could sign is away from then on."),
+    (some(5), some(6), "There’s no later working day."),
+    (none, some(8), "Everyone who could sign is away on every later working day."),
+    (none, some(5), "Everyone who could sign is away from then on."),
+  )
+  var org = small_org()
+  org.reschedule(:week(copy org.schedule.week, [:monday]))
+  if closed_from is some(day) {
+    org.reschedule(:holiday(none, Holiday { name: "Rest", days: forever_from(day) }))
+  }
+
+  if away_from is some(day) {
+    org.apply(cleo, :absence(none, Absence { days: forever_from(day), reason: :leave }))
+  }
+
+  request = Request { requester: dev, amount: 1, day: march(5) }
+  expect next_chance(org, request) is none
+  expect why_waiting_fails(org, request) == "Waiting won’t help. {reason}"
+}
+
+fn forever_from(day: Int) -> Span { Span { first: march(day), last: end_of_time } }
 
 test "cents and years are written only where they matter" {
   expect dollars(1_200) == "$1,200" and dollars(1_200.5) == "$1,200.50"
