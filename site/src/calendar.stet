@@ -13,7 +13,10 @@ import ./wording { dates, initials }
 pub live days = page_with(asking.day, company.today)
 pub live period = dates(Span { first: @days[0], last: @days[@days.size - 1] }, company.today)
 live stuck = asking.request.map(it => stuck_days(company.org, it, @days)) else List<Date>()
-live gaps = runs(@days, day => @stuck.has(day)).filter(run => run.value)
+live working = @days.filter(day => not company.org.schedule.is_closed(day))
+
+// Leaving out the closed days joins the stuck days on either side of them.
+live gaps = runs(@working, day => @stuck.has(day)).filter(run => run.value)
 
 pub view Calendar() {
   var shows_absences = false
@@ -25,8 +28,12 @@ pub view Calendar() {
         <p class="status danger">
           "Nobody can sign {locale.list(@gaps.map(gap => dates(gap.days, asking.day)))}"
         </p>
+      } else if @working.is_empty() {
+        <p class="status">"Closed on all of these days"</p>
       } else if asking.request is not none {
-        <p class="status success">"Someone can sign every day"</p>
+        <p class="status success">
+          "Someone can sign every {if @working.size < @days.size { "working day" } else { "day" }}"
+        </p>
       }
       <div class="controls">
         <label>
@@ -65,15 +72,14 @@ fn step_by(count: Int) {
 view Strip(row: [Date], shows_absences: Bool) {
   <div class="strip" style.grid-template-columns="repeat({row.size}, minmax(0, 1fr))">
     for day in row key day.day_number() { <Day day={day}/> }
-    if asking.request is some(request) {
-      <Signers request={request} row={row}/>
-      if shows_absences {
-        away = absentees(company.org, request, row)
-        if away.is_empty() {
-          <p class="lane">"The request finds nobody away on these days."</p>
-        }
-        for person in away { <Lane person={person} row={row}/> }
+    if asking.request is some(request) { <Signers request={request} row={row}/> }
+    <HolidayNames shown={Span { first: row[0], last: row[row.size - 1] }}/>
+    if shows_absences and asking.request is some(request) {
+      away = absentees(company.org, request, row)
+      if away.is_empty() {
+        <p class="lane">"The request finds nobody away on these days."</p>
       }
+      for person in away { <Lane person={person} row={row}/> }
     }
   </div>
 }
@@ -82,9 +88,9 @@ view Day(day: Date) {
   <button
     id="day-{day.day_number()}"
     class="plain day"
-    class.weekend={day.weekday() > 5}
+    class.closed={not @working.has(day)}
     class.stuck={@stuck.has(day)}
-    aria-label="{locale.date(day, :full)}{if @stuck.has(day) { ": nobody can sign" } else { "" }}"
+    aria-label="{locale.date(day, :full)}{remark_on(day)}"
     aria-pressed={day == asking.day}
     aria-current={if day == company.today { "date" }}
     tabindex={if day == asking.day { 0 } else { -1 }}
@@ -97,54 +103,81 @@ view Day(day: Date) {
   </button>
 }
 
+fn remark_on(day: Date) -> Text {
+  if company.org.schedule.holiday_on(day) is some(holiday) { return ": closed for {holiday.name}" }
+  if not @working.has(day) { return ": closed" }
+  if @stuck.has(day) { ": nobody can sign" } else { "" }
+}
+
+// A short holiday's bar has no room for its name.
+view HolidayNames(shown: Span) {
+  live holidays = company.org.schedule.holidays.filter(holiday => holiday.days.overlaps(shown))
+
+  if @holidays.is_empty() { return }
+  <p class="holidays">
+    for holiday in @holidays.sorted_by(it => it.days.first) key holiday.days.first.day_number() {
+      <span><Icon name={icons.star}/>"{holiday.name}, {dates(holiday.days, asking.day)}"</span>
+    }
+  </p>
+}
+
+fn cover_on(request: Request, day: Date) -> Cover {
+  if company.org.schedule.holiday_on(day) is some(holiday) { return :holiday(holiday.name) }
+  if company.org.schedule.is_closed(day) { return :closed }
+  :signer(signer_on(company.org, request, day) else return :gap)
+}
+
 view Signers(request: Request, row: [Date]) {
-  for at, run in runs(row, day => signer_on(company.org, request, day)) key at {
-    <Bar
-      span={run.days}
-      start={row[0]}
-      who={run.value}
-      kind={if run.value is none { :gap } else { :signer }}
-    />
+  for at, run in runs(row, day => cover_on(request, day)) key at {
+    <Bar span={run.days} start={row[0]} cover={run.value}/>
   }
 }
 
-type Whereabouts = present | away(stand_in: Id?)
-
-fn whereabouts(person: Person, day: Date) -> Whereabouts {
-  if person.is_away(day) { :away(person.handoff_on(day)?.stand_in) } else { :present }
+fn cover_for(person: Person, day: Date) -> Cover? {
+  if not person.is_away(day) or company.org.schedule.is_closed(day) { return none }
+  if person.handoff_on(day) is some(handoff) { :covered(handoff.stand_in) } else { :uncovered }
 }
 
 view Lane(person: Person, row: [Date]) {
   <p class="lane"><b>{person.name}</b>" is away, and covered by"</p>
-  for at, run in runs(row, day => whereabouts(person, day)) key at {
-    if run.value is :away(stand_in) {
-      <Bar
-        span={run.days}
-        start={row[0]}
-        who={stand_in}
-        kind={if stand_in is none { :uncovered } else { :covered }}
-      />
-    }
+  for at, run in runs(row, day => cover_for(person, day)) key at {
+    if run.value is some(cover) { <Bar span={run.days} start={row[0]} cover={cover}/> }
   }
 }
 
-type BarKind = signer | gap | covered | uncovered
+// What a bar says of its days.
+type Cover = signer(Id) | gap | closed | holiday(name: Text) | covered(by: Id) | uncovered
 
-view Bar(span: Span, start: Date, who: Id?, kind: BarKind) {
+table kind_of(cover: Cover) -> Literal {
+  :signer(_)  => "signer"
+  :gap        => "gap"
+  :closed     => "closed"
+  :holiday(_) => "holiday"
+  :covered(_) => "covered"
+  :uncovered  => "uncovered"
+}
+
+view Bar(span: Span, start: Date, cover: Cover) {
   live length = time.days_between(span.first, span.last) + 1
-  live name = who.map(id => company.org.person(id).name) else "Nobody"
-  live label = match who {
-    some(_) => if @length > 2 { @name } else { initials(@name) }
-    none => if @length > 1 { @name } else { "×" }
+  live name: Text = match cover {
+    :signer(id) | :covered(id) => company.org.person(id).name
+    :gap | :uncovered => "Nobody"
+    :closed => "Closed"
+    :holiday(holiday) => holiday
   }
 
   <div
-    class="bar bar-{kind.name}"
+    class="bar bar-{kind_of(cover)}"
     role="img"
     aria-label="{@name}, {dates(span, asking.day)}"
     data-tip="{@name}, {dates(span, asking.day)}"
     style.grid-column="{time.days_between(start, span.first) + 1} / span {@length}"
   >
-    {@label}
+    match cover {
+      :signer(_) | :covered(_) => if @length > 2 { {@name} } else { {initials(@name)} }
+      :gap | :uncovered => if @length > 1 { {@name} } else { "×" }
+      :closed => if @length > 1 { {@name} }
+      :holiday(_) => if @length > 2 { {@name} } else { <Icon name={icons.star}/> }
+    }
   </div>
 }

@@ -1,5 +1,8 @@
 import test_tabs { BrowserTab, css, open_tab }
-import ./page_helpers { open_form, type_days }
+import ./helpers { ann, away, dev, holiday, small_org }
+import ./org { Org }
+import ./page_helpers { open_form, open_on, type_days }
+import ./schedule { Holiday, Schedule, monday_to_friday }
 
 with test_tabs
 
@@ -101,4 +104,34 @@ test "a lane shows a handoff only while its owner is away" {
   tab.click("Save")
   tab.click("Who’s away")
   expect has_bar(tab, "covered", "Wen Zhao, Mar 1 – Mar 2")
+}
+
+// Only Cleo signs for Dev, and she's away from the 4th to the 11th.
+fn open_with(holidays: List<Holiday>) -> BrowserTab {
+  var staff = small_org().people
+  staff[0].absences = [away(4, 11)]
+  open_on(Org.of(staff, schedule: Schedule { week: monday_to_friday, holidays }), dev)
+}
+
+test "closed days are gray and aren't stuck, and a gap runs across them" {
+  tab = open_with([holiday(8, 9), holiday(12, 12, name: "Feast")])
+  expect tab.count(css(".day.closed")) == 11 and tab.count(css(".day.stuck")) == 4
+  expect tab.is_visible("Nobody can sign Mar 4 – Mar 11")
+  expect has_bar(tab, "closed", "Closed, Mar 6 – Mar 7")
+  expect has_bar(tab, "holiday", "Fair, Mar 8 – Mar 9")
+  expect tab.texts(css(".holidays span")) == ["Fair, Mar 8 – Mar 9", "Feast, Mar 12"]
+  expect tab.is_visible("Friday, March 12, 2027: closed for Feast")
+
+  tab.click("Who’s away")
+  expect tab.count(css(".bar-uncovered")) == 2
+  expect has_bar(tab, "uncovered", "Nobody, Mar 4 – Mar 5")
+  expect has_bar(tab, "uncovered", "Nobody, Mar 10 – Mar 11")
+}
+
+test "the heading doesn't promise a signer on four weeks of holiday" {
+  tab = open_with([holiday(1, 28)])
+  expect tab.texts(css(".calendar .status")) == ["Closed on all of these days"]
+  tab.click("Four weeks later")
+  expect tab.texts(css(".calendar .status")) == ["Someone can sign every working day"]
+  expect open_on(small_org(), ann).is_visible("Someone can sign every day")
 }

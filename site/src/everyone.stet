@@ -30,10 +30,14 @@ fn row_for(person: Person, model: Request) -> Row {
     title: person.title,
     limit: person.limit,
     status: person.absence_on(request.day)?.reason.label else "In",
-    signer: signer_on(company.org, request, request.day).map(id => company.org.person(id).name)
-      else "Nobody",
+    signer: signer_of(request),
     stuck: stuck_days(company.org, request, calendar.days).size,
   }
+}
+
+fn signer_of(request: Request) -> Text {
+  if company.org.schedule.is_closed(request.day) { return "Closed" }
+  signer_on(company.org, request, request.day).map(id => company.org.person(id).name) else "Nobody"
 }
 
 pub view Everyone(on.pick: Id) {
@@ -44,7 +48,7 @@ pub view Everyone(on.pick: Id) {
           "If each person asked for {dollars(request.amount)} on {short_date(request.day, company.today)}"
         </h2>
         <p>
-          "It’s charged to their own team. Stuck days are those in {calendar.period} when nobody could sign."
+          "It’s charged to their own team. Stuck days are the working days in {calendar.period} when nobody could sign."
         </p>
       </hgroup>
       <Roll request={request} on.pick={on.pick(value)}/>
