@@ -3,22 +3,11 @@ import test_tabs { BrowserTab, css }
 import ./helpers { ann, holiday, small_org }
 import ./org { Org }
 import ./schedule { Schedule, monday_to_friday }
-import ./page_helpers { center_on, open_form, open_on, signature, type_days }
+import ./page_helpers { ask_as, center_on, open_form, open_on, signature, trail, type_days }
 
 with test_tabs
 
 const sam = "Sam Okafor, Senior designer"
-
-fn ask_as(tab: BrowserTab, name: Str, day: Int) {
-  tab.type("Who’s asking", name)
-  tab.press("enter")
-  tab.type("Date", "2027-03-{day.zero_pad(2)}")
-}
-
-fn trail(tab: BrowserTab) -> Text {
-  (names, marks) = (tab.texts(css(".trail .who")), tab.texts(css(".trail .badge")))
-  List.filled_by(names.size, at => "{names[at].cut(' ').0} ({marks[at]})").join(", ")
-}
 
 fn with_handoff_to_sam(owner: Str) -> BrowserTab {
   tab = open_form(owner, "Add a handoff")
@@ -59,7 +48,7 @@ test "Sam doesn't sign for his own manager, in any part of the page" {
   tab.click("Everyone")
   row = tab.texts(css("tbody b")).find("Priya Raman") else panic("everyone has a row")
   expect tab.texts(css("tbody td:not(:first-child)"))[4 * row + 2..4 * row + 4] == ["Nobody", "3"]
-  tab.click("Go to Mar 20")
+  tab.click("Go to Mar 22")
   expect signature(tab) == "Marcus Bell"
 }
 
@@ -79,7 +68,7 @@ test "a report's report is passed over, whatever their limit" {
   expect trail(tab) == "Helena (Away), Sam (Requester’s report)"
   expect tab.texts(css(".reason"))[1]
     == "Reports to Marcus Bell through Priya Raman, and nobody signs for someone above them."
-  tab.click("Go to Mar 20")
+  tab.click("Go to Mar 22")
   expect signature(tab) == "Ingrid Solberg"
 }
 

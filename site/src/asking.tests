@@ -23,7 +23,7 @@ test "one cent over the borrowed limit sends the request up" {
 
 test "Sam signs as a stand-in for a colleague, but not for himself" {
   tab = open_tab("/")
-  tab.type("Date", "2027-03-07")
+  tab.type("Date", "2027-03-08")
   expect tab.texts(css(".trail .badge")) == ["Away", "Own request", "Can sign"]
   tab.type("Who’s asking", "tomas")
   tab.press("enter")

@@ -15,18 +15,20 @@ test "the strip names each day's signer, and the days that have none" {
   expected: List<Text> = [
     "Wen Zhao, Mar 1 – Mar 3",
     "Tomás Reyes, Mar 4 – Mar 5",
-    "Marcus Bell, Mar 6 – Mar 11",
-    "Wen Zhao, Mar 12 – Mar 13",
-    "Priya Raman, Mar 14 – Mar 16",
-    "Marcus Bell, Mar 20",
-    "Priya Raman, Mar 21 – Mar 28",
+    "Marcus Bell, Mar 8 – Mar 11",
+    "Wen Zhao, Mar 12",
+    "Priya Raman, Mar 15 – Mar 16",
+    "Priya Raman, Mar 22 – Mar 25",
   ]
   expect tab.count(css(".bar-signer")) == expected.size
   for label in expected { expect has_bar(tab, "signer", label) }
   expect tab.is_visible("Nobody can sign Mar 17 – Mar 19")
   expect tab.count(css(".day.stuck")) == 3
-  expect tab.texts(css(".bar"))
-    == ["Wen Zhao", "TR", "Marcus Bell", "WZ", "Priya Raman", "Nobody", "MB", "Priya Raman"]
+  expect tab.texts(css(".bar")) == [
+    "Wen Zhao", "TR", "Closed", "Marcus Bell", "WZ", "Closed",
+    "PR", "Nobody", "Closed", "Priya Raman", "", "Closed",
+  ]
+  expect tab.texts(css(".holidays span")) == ["Founders’ Day, Mar 26"]
 }
 
 test "a gap's bar lies under its days" {
@@ -40,9 +42,10 @@ test "a gap's bar lies under its days" {
 test "the strip follows the request's project, and agrees with the slip" {
   tab = open_tab("/")
   tab.type("Charged to", "Lighthouse")
-  expect tab.texts(css(".bar")) == ["Noor Haddad", "TR", "MB", "Noor Haddad"]
-  expect has_bar(tab, "signer", "Noor Haddad, Mar 8 – Mar 28")
-  expect tab.is_visible("Someone can sign every day")
+  expect tab.texts(css(".bar-signer, .bar-gap"))
+    == ["Noor Haddad", "TR", "Noor Haddad", "Noor Haddad", "Noor Haddad"]
+  expect has_bar(tab, "signer", "Noor Haddad, Mar 15 – Mar 19")
+  expect tab.is_visible("Someone can sign every working day")
 
   // On Sam's own team, nobody can sign on this day.
   tab.click("Thursday, March 18, 2027")
@@ -61,9 +64,9 @@ test "a stuck request offers the next day that works" {
   tab = open_tab("/")
   tab.click("Wednesday, March 17, 2027: nobody can sign")
   expect tab.texts(css(".signature")) == ["Nobody can sign"]
-  expect tab.is_visible("It has to wait 3 days.")
-  tab.click("Go to Mar 20")
-  expect tab.texts(css(".signature")) == ["Marcus Bell"]
+  expect tab.is_visible("It has to wait 5 days.")
+  tab.click("Go to Mar 22")
+  expect tab.texts(css(".signature")) == ["Priya Raman"]
 }
 
 test "a request that waiting won't help says why" {
@@ -78,10 +81,10 @@ test "a request that waiting won't help says why" {
 test "the arrows move by a day, and the buttons by a page" {
   tab = open_tab("/")
   tab.press_in("Monday, March 1, 2027", "left")
-  expect tab.is_visible("Feb 1 – Feb 28") and tab.is_focused("Sunday, February 28, 2027")
+  expect tab.is_visible("Feb 1 – Feb 28") and tab.is_focused("Sunday, February 28, 2027: closed")
   tab.click("Today")
   tab.click("Four weeks later")
-  expect tab.value("Date") == "2027-03-29" and tab.is_visible("Someone can sign every day")
+  expect tab.value("Date") == "2027-03-29" and tab.is_visible("Someone can sign every working day")
   tab.type("Date", "9999-12-31")
   tab.click("Four weeks later")
   expect tab.texts(css(".signature")) == ["Priya Raman"]
@@ -92,8 +95,11 @@ test "the lanes show who is away, and who covers for them" {
   tab.click("Who’s away")
   expect tab.texts(css(".lane b"))
     == ["Priya Raman", "Tomás Reyes", "Wen Zhao", "Marcus Bell", "Helena Voss"]
-  expect has_bar(tab, "covered", "Sam Okafor, Mar 6 – Mar 8")
-  expect has_bar(tab, "uncovered", "Nobody, Mar 17 – Mar 20")
+  expect has_bar(tab, "covered", "Sam Okafor, Mar 8")
+
+  // Priya's trip lasts until Saturday, and Helena's handoff starts then.
+  expect tab.count(css(".bar-uncovered[aria-label='Nobody, Mar 17 – Mar 19']")) == 3
+  expect has_bar(tab, "covered", "Ingrid Solberg, Mar 22 – Mar 23")
   tab.click("Four weeks later")
   expect tab.texts(css(".lane")) == ["The request finds nobody away on these days."]
 }

@@ -10,8 +10,8 @@ test "each row has that person's own signer and stuck days, with the worst first
   names = tab.texts(css("tbody b"))
   cells = tab.texts(css("tbody td:not(:first-child)"))
   rows = List.filled_by(12, at => "{names[at]}: {cells[4 * at..4 * at + 4].join(" / ")}")
-  expect rows[0] == "Helena Voss: In / $100,000 / Nobody / 28"
-  expect rows[1] == "Ingrid Solberg: In / $50,000 / Helena Voss / 7"
+  expect rows[0] == "Helena Voss: In / $100,000 / Nobody / 19"
+  expect rows[1] == "Ingrid Solberg: In / $50,000 / Helena Voss / 5"
   expect rows.has("Sam Okafor: In / $2,500 / Marcus Bell / 3")
   expect rows.has("Tomás Reyes: In / $3,000 / Sam Okafor / 3")
   expect rows.has("Priya Raman: Vacation / $5,000 / Marcus Bell / 3")

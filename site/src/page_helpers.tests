@@ -11,6 +11,28 @@ pub fn center_on(tab: BrowserTab, name: Str) {
   tab.press("enter")
 }
 
+pub fn ask_as(tab: BrowserTab, name: Str, day: Int) {
+  tab.type("Who’s asking", name)
+  tab.press("enter")
+  go_to(tab, day)
+}
+
+pub fn go_to(tab: BrowserTab, day: Int) { tab.type("Date", "2027-03-{day.zero_pad(2)}") }
+
+pub fn trail(tab: BrowserTab) -> Text {
+  (names, marks) = (tab.texts(css(".trail .who")), tab.texts(css(".trail .badge")))
+  List.filled_by(names.size, at => "{names[at].cut(' ').0} ({marks[at]})").join(", ")
+}
+
+// All that the slip says below the request.
+pub fn slip(tab: BrowserTab) -> Text { tab.texts(css(".slip > :not(header)")).join(" | ") }
+
+// The cells of someone's row in Everyone: that day, their limit, their signer and their stuck days.
+pub fn row_of(tab: BrowserTab, name: Str) -> List<Text> {
+  row = tab.texts(css("tbody b")).find_where(it => it == name) else panic("everyone has a row")
+  tab.texts(css("tbody td:not(:first-child)"))[4 * row..4 * row + 4]
+}
+
 pub fn as_saved(org: Org) -> Text { "\{\"org\":{json.encode(org)}}" }
 
 pub fn open_on(org: Org, requester: Id) -> BrowserTab {

@@ -4,6 +4,7 @@ import time { Date }
 import ./attempts { Amount, Request }
 import ./org { Org }
 import ./people { Absence, DottedLine, Handoff, Id, Limit, Person, Reason, Span }
+import ./schedule { Holiday, Schedule, monday_to_friday }
 
 table Staff | full_name: Str   | title: Str         | limit: Limit {
   helena    | "Helena Voss"    | "Chief executive"  | 100_000
@@ -45,7 +46,9 @@ pub fn company(today: Date) -> Org {
     dotted_lines: dotted_lines_of(staff),
   })
 
-  Org.of(people) catch _ { panic("the sample has no problems") }
+  founders_day = Holiday { name: "Founders’ Day", days: span(today, 25, 25) }
+  schedule = Schedule { week: monday_to_friday, holidays: [founders_day] }
+  Org.of(people, schedule: schedule) catch _ { panic("the sample has no problems") }
 }
 
 fn absences_of(staff: Staff, today: Date) -> List<Absence> {

@@ -48,7 +48,7 @@ test "a handoff that just misses the day is mentioned, unless it's for another a
 }
 
 test "a cap is put down to whoever set it" {
-  steps = told(Request { requester: sample.requester, amount: 30_000.50, day: march(20) })
+  steps = told(Request { requester: sample.requester, amount: 30_000.50, day: march(22) })
   expect steps[2].reason.ends_with("for Mar 20 – Mar 23, capped at $30,000.")
   expect steps[3].reason
     == "Is in, but may sign only up to $30,000. That’s the cap on Helena Voss’s handoff."

@@ -11,6 +11,7 @@ import ./company
 import ./org { Org }
 import ./people { Id, Person }
 import ./sample
+import ./schedule { Schedule, monday_to_friday }
 
 pub view Toolbar() {
   <button
@@ -62,7 +63,12 @@ fn download() {
 
 fn start_afresh() {
   you = Person { id: company.new_id(), name: "You", limit: 0 }
-  load(Org.of([you]) catch _ { panic("one person has no problems") }, you.id)
+  load(
+    Org.of([you], schedule: Schedule { week: monday_to_friday }) catch _ {
+      panic("one person has no problems")
+    },
+    you.id,
+  )
 }
 
 action open_file(file: File) {

@@ -19,6 +19,11 @@ test "a chart is built from nothing, downloaded, and opened in another browser" 
   other = open_tab("/", browser: "other")
   open_chart(other, tab.downloads()[0].body)
   expect signature(other) == "Rosa"
+
+  // A new chart works Monday to Friday, and has no holidays.
+  expect other.count(css(".day.closed")) == 8
+  other.type("Date", "2027-03-06")
+  expect signature(other) == "Saturday"
 }
 
 test "the whole sample reads back from its file" {
