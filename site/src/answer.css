@@ -45,6 +45,7 @@ p, h2, ol { margin: 0 }
 .signature span { animation: write 0.6s ease-out }
 .unsigned { border-bottom-style: dashed; color: var(--destructive); font-size: 1.9rem }
 .closed { color: var(--muted-foreground) }
+.closed::before { content: none }
 .standing + .standing { margin-top: -0.5rem }
 
 @keyframes write {

@@ -2,8 +2,10 @@
 header { display: flex; flex-wrap: wrap; gap: 0.25rem 1rem; align-items: center }
 h2, p, label { margin: 0 }
 .status { white-space: normal }
-.controls { display: flex; align-items: center; margin-inline-start: auto }
-.controls label { margin-inline-end: 0.75rem; font-size: 0.8125rem }
+.controls { display: flex; flex-wrap: wrap; justify-content: end; align-items: center; margin-inline-start: auto }
+.controls [aria-expanded="true"] { background: var(--selected) }
+.controls label { margin-inline: 0.5rem; font-size: 0.8125rem }
+.paging { display: flex; align-items: center }
 
 .strip { display: grid; gap: 0.25rem 2px }
 

@@ -9,6 +9,7 @@ import ./coverage { absentees, days_shown, page_with, runs, signer_on, stuck_day
 import ./people { Id, Person, Span }
 import ./screen
 import ./wording { dates, initials }
+import ./working_days { WorkingDays }
 
 pub live days = page_with(asking.day, company.today)
 pub live period = dates(Span { first: @days[0], last: @days[@days.size - 1] }, company.today)
@@ -20,6 +21,7 @@ live gaps = runs(@working, day => @stuck.has(day)).filter(run => run.value)
 
 pub view Calendar() {
   var shows_absences = false
+  var shows_schedule = false
 
   <section class="panel calendar">
     <header>
@@ -36,26 +38,36 @@ pub view Calendar() {
         </p>
       }
       <div class="controls">
+        <button
+          class="ghost small"
+          aria-expanded={@shows_schedule}
+          on.click={@shows_schedule = not @shows_schedule}
+        >
+          <Icon name={icons.calendar_cog}/>"Working days"
+        </button>
         <label>
           <input type="checkbox" role="switch" checked={edit @shows_absences}/>"Who’s away"
         </label>
-        <button
-          class="ghost small icon"
-          aria-label="Four weeks earlier"
-          on.click={move_by(-days_shown)}
-        >
-          <Icon name={icons.chevron_left}/>
-        </button>
-        <button class="ghost small" on.click={asking.pick_day(company.today)}>"Today"</button>
-        <button
-          class="ghost small icon"
-          aria-label="Four weeks later"
-          on.click={move_by(days_shown)}
-        >
-          <Icon name={icons.chevron_right}/>
-        </button>
+        <div class="paging">
+          <button
+            class="ghost small icon"
+            aria-label="Four weeks earlier"
+            on.click={move_by(-days_shown)}
+          >
+            <Icon name={icons.chevron_left}/>
+          </button>
+          <button class="ghost small" on.click={asking.pick_day(company.today)}>"Today"</button>
+          <button
+            class="ghost small icon"
+            aria-label="Four weeks later"
+            on.click={move_by(days_shown)}
+          >
+            <Icon name={icons.chevron_right}/>
+          </button>
+        </div>
       </div>
     </header>
+    if @shows_schedule { <WorkingDays/> }
     for row in @days.chunks(if screen.is_narrow { 7 } else { days_shown }) key row[0].day_number() {
       <Strip row={row} shows_absences={@shows_absences}/>
     }

@@ -4,8 +4,9 @@ import locale
 import storage
 import time { Date }
 import extra/undo { History }
-import ./org { Change, Org }
+import ./org { Change, Org, ScheduleChange }
 import ./people { Id }
+import ./problems { Problem }
 import ./sample
 
 const saved_key = "organization"
@@ -63,11 +64,19 @@ pub fn new_id() -> Id { Random.below(1_000_000_000_000_000) }
 
 // Makes all of the changes as one step, or fails with a Problem and makes none.
 pub fn apply(id: Id, changes: [Change]) {
+  edit_latest(it => {
+    for change in changes { it.apply(id, change) }
+  })
+}
+
+pub fn reschedule(change: ScheduleChange) { edit_latest(it => it.reschedule(change)) }
+
+fn edit_latest(change: fn(edit Org) fails Problem) {
   untouched = copy @example
   before = @saved.change(it => {
     latest = copy (it.org else untouched)
     var changed = copy latest
-    for change in changes { changed.apply(id, change) }
+    change(edit changed)
     it = to_save(changed, untouched)
     latest
   })

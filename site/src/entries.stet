@@ -91,7 +91,7 @@ fn delete(id: Id, change: Change) {
   company.apply(id, [change]) catch problem { toasts.show(problem.message, kind: :error) }
 }
 
-view Group(heading: Str, adds: Str, on.add, children: view()) {
+pub view Group(heading: Str, adds: Str, on.add, children: view()) {
   <section>
     <header>
       <h3>{heading}</h3>
@@ -103,7 +103,7 @@ view Group(heading: Str, adds: Str, on.add, children: view()) {
   </section>
 }
 
-view Entry(title: Str, detail: Str, on.open, on.delete) {
+pub view Entry(title: Str, detail: Str, on.open, on.delete) {
   <li>
     <div><b>{title}</b><small>{detail}</small></div>
     <button class="ghost small icon" aria-label="Edit {title}, {detail}" on.click={on.open()}>

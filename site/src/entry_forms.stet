@@ -4,27 +4,15 @@ import unicode
 import ./asking
 import ./attempts { handed_on }
 import ./company
-import ./form_parts { ChangeDialog, PersonSelect, Proposal, SumField, limit_in }
-import ./org { Change }
-import ./people { Absence, DottedLine, Handoff, Id, Person, Reason, Span }
-import ./wording { dollars }
-
-const bad_dates = "Enter both dates, with the last day on or after the first."
-
-fn span_of(first: Date?, last: Date?) -> Span? {
-  (start, end) = (try first, try last)
-  if start <= end { Span { first: start, last: end } } else { none }
+import ./form_parts {
+  ChangeDialog, DateFields, PersonSelect, Proposal, SumField, bad_dates, limit_in, span_of,
 }
+import ./org { Change }
+import ./people { Absence, DottedLine, Handoff, Id, Person, Reason }
+import ./wording { dollars }
 
 fn colleagues(person: Person) -> List<Person> {
   company.org.people.filter(other => other.id != person.id)
-}
-
-view DateFields(edit first: Date?, edit last: Date?) {
-  <div class="columns" style.--column-width="8rem" style.--gap="0.75rem">
-    <label>"First day" <input type="date" value={edit @first}/></label>
-    <label>"Last day" <input type="date" value={edit @last}/></label>
-  </div>
 }
 
 pub view AbsenceForm(person: Person, before: Absence?, on.close) {

@@ -1,17 +1,19 @@
 // What the editing dialogs have in common.
+import time { Date }
 import widgets/dialog { AlertDialog }
 import ./asking
 import ./company
 import ./org { Change }
-import ./people { Id, Limit, Person }
+import ./people { Id, Limit, Person, Span }
 import ./person_picker { by_name }
 import ./problems { Problem }
 import ./sum_input { SumInput, sum_in }
+import ./weekdays { Weekday }
 
 // What a form would do if it were saved now, or why it can't be.
 pub type Proposal = ready(List<Change>) | unready(Text)
 
-// A click outside doesn't close this, so a slip of the hand can't lose a half-filled form.
+// A form that changes the record of the person in the center, or adds someone.
 pub view ChangeDialog(
   heading: Str,
   id: Id,
@@ -44,8 +46,15 @@ pub view ChangeDialog(
     }
   }
 
+  <FormDialog heading={heading} complaint={edit @complaint} on.save={save()} on.close={on.close()}>
+    children()
+  </FormDialog>
+}
+
+// A click outside doesn't close this, so a slip of the hand can't lose a half-filled form.
+pub view FormDialog(heading: Str, edit complaint: Text?, on.save, on.close, children: view()) {
   <AlertDialog aria-label={heading} on.close={on.close()}>
-    <form on.submit={save()} on.input={@complaint = none}>
+    <form on.submit={on.save()} on.input={@complaint = none}>
       <h2>{heading}</h2>
       children()
       if @complaint is some(why) { <p class="alert danger" role="alert">{why}</p> }
@@ -79,4 +88,34 @@ pub view SumField(label: Str, hint: Str, edit typed: Text) {
     <SumInput label={label} typed={edit @typed} is_readable={limit_in(@typed) is not none}/>
     <small>{hint}</small>
   </label>
+}
+
+pub const bad_dates = "Enter both dates, with the last day on or after the first."
+
+pub fn span_of(first: Date?, last: Date?) -> Span? {
+  (start, end) = (try first, try last)
+  if start <= end { Span { first: start, last: end } } else { none }
+}
+
+pub view DateFields(edit first: Date?, edit last: Date?) {
+  <div class="columns" style.--column-width="8rem" style.--gap="0.75rem">
+    <label>"First day" <input type="date" value={edit @first}/></label>
+    <label>"Last day" <input type="date" value={edit @last}/></label>
+  </div>
+}
+
+pub view WeekdayBoxes(legend: Str, edit chosen: List<Weekday>) {
+  fn set(weekday: Weekday, is_chosen: Bool) {
+    @chosen = Weekday.all.filter(it => if it == weekday { is_chosen } else { @chosen.has(it) })
+  }
+
+  <fieldset class="weekdays">
+    <legend>{legend}</legend>
+    for weekday in Weekday.all {
+      <label>
+        <input type="checkbox" checked={@chosen.has(weekday)} on.change={set(weekday, checked)}/>
+        {weekday.label}
+      </label>
+    }
+  </fieldset>
 }

@@ -66,11 +66,13 @@ pub fn open_chart(tab: BrowserTab, contents: [u8]) {
 }
 
 // Reads the whole chart back, by downloading it.
-pub fn people_in(tab: BrowserTab) -> List<Person> {
+pub fn chart_in(tab: BrowserTab) -> Org {
   choose(tab, "Download this chart")
   files = tab.downloads()
-  chart_file.parse(files[files.size - 1].body.utf8_lossy()).people
+  chart_file.parse(files[files.size - 1].body.utf8_lossy())
 }
+
+pub fn people_in(tab: BrowserTab) -> List<Person> { chart_in(tab).people }
 
 pub fn add_report(tab: BrowserTab, name: Str) {
   tab.click("Add a report")

@@ -1,0 +1,2 @@
+.weekdays { display: grid; grid-template-columns: repeat(auto-fill, minmax(7rem, 1fr)); gap: 0.375rem 0.5rem }
+.weekdays label { margin: 0 }
