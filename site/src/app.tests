@@ -1,6 +1,6 @@
 import test_tabs { BrowserTab, css, open_tab }
 import ./helpers { away, hand_to }
-import ./model { Desk, Question }
+import ./model { Desk, Question, Rota }
 import ./org { Org }
 import ./page_helpers { center_on, open_on, signature }
 import ./people { Dollars, Person }
@@ -51,21 +51,29 @@ test "the page fits a phone, even with long names" {
 test "the slip, the trail, the chart, the calendar and the table agree with a plain model" (
   desks: [Desk; 5],
   question: Question,
+  rota: Rota,
 ) {
   set_time_limit(120s)
-  tab = open_on(model.org_of(desks), question.requester)
+  tab = open_on(model.org_of(desks, rota: rota), question.requester)
   tab.type("Amount", "0.0{question.cents}")
   if question.is_for_project and desks[question.requester].lead != question.requester {
     tab.type("Charged to", model.project)
   }
 
   tab.type("Date", "2027-03-0{question.day}")
-  signer = model.signer_on(desks, question, question.day)
+  signer = model.signer_on(desks, question, question.day, rota: rota)
   signers: List<Text> = if signer is some(seat) { ["P{seat}"] } else { [] }
-  expect signature(tab) == (signers.first() else "Nobody can sign")
+  is_closed = rota.is_closed(question.day)
+  if is_closed {
+    expect tab.texts(css(".stamp")) == ["Closed"] and tab.count(css(".trail")) == 0
+  } else {
+    expect signature(tab) == (signers.first() else "Nobody can sign")
+  }
+
   expect tab.texts(css(".trail li:has(.signs) .who")) == signers
   expect Set.of(tab.texts(css(".person.signer b"))) == Set.of(signers)
-  expect tab.count(css(".day.stuck[aria-pressed=true]")) == 1 - signers.size
+  expect tab.count(css(".day.stuck[aria-pressed=true]"))
+    == (if is_closed { 0 } else { 1 - signers.size })
 
   // The table ignores the project.
   tab.click("Everyone")
@@ -74,9 +82,10 @@ test "the slip, the trail, the chart, the calendar and the table agree with a pl
   for requester in 0..5 {
     own = Question { ..question, requester, is_for_project: false }
     row = names.find("P{requester}") else panic("everyone has a row")
-    stuck = List.filled_by(28, at => at + 1).count(day => model.signer_on(desks, own, day) is none)
-    expect cells[4 * row + 2]
-      == (model.signer_on(desks, own, question.day).map(it => "P{it}") else "Nobody")
+    working = List.filled_by(28, at => at + 1).filter(day => not rota.is_closed(day))
+    stuck = working.count(day => model.signer_on(desks, own, day, rota: rota) is none)
+    named = model.signer_on(desks, own, question.day, rota: rota).map(it => "P{it}") else "Nobody"
+    expect cells[4 * row + 2] == (if is_closed { "Closed" } else { named })
     expect cells[4 * row + 3] == "{stuck}"
   }
 }

@@ -136,7 +136,11 @@ view PersonCard(card: Card) {
     </span>
     <span class="tags">
       if card.person.id == asking.requester.id { <span class="badge primary">"Asking"</span> }
-      if @is_away { <span class="badge warning">"Away"</span> }
+      if @is_away {
+        <span class="badge warning">
+          if card.person.has_day_off(asking.day) { "Day off" } else { "Away" }
+        </span>
+      }
       if @step?.outcome == :signs { <span class="badge success">"Signs"</span> }
     </span>
   </button>

@@ -1,5 +1,6 @@
 // The same request as if each person had made it, which shows the gaps across the organization.
 import fields
+import time { Date }
 import extra/data_table { DataTable, column }
 import ./asking
 import ./attempts { Request }
@@ -29,10 +30,14 @@ fn row_for(person: Person, model: Request) -> Row {
     name: person.name,
     title: person.title,
     limit: person.limit,
-    status: person.absence_on(request.day)?.reason.label else "In",
+    status: status_of(person, request.day),
     signer: signer_of(request),
     stuck: stuck_days(company.org, request, calendar.days).size,
   }
+}
+
+fn status_of(person: Person, day: Date) -> Text {
+  if person.has_day_off(day) { "Day off" } else { person.absence_on(day)?.reason.label else "In" }
 }
 
 fn signer_of(request: Request) -> Text {

@@ -21,9 +21,9 @@ pub data Question { requester: Seat, cents: Price, day: Day, is_for_project: Boo
 pub type Die = Int where 1 <= it <= 4
 pub type FarDay = Int where 1 <= it <= 12
 pub data Break { from: FarDay, to: FarDay }
-pub data Rota { always_worked: Weekday, week: [Die; 7], holiday: Break? }
+pub data Rota { always_worked: Weekday, week: [Die; 7], holiday: Break?, own: [[Die; 7]; 5] }
 
-pub const every_day = Rota { always_worked: :monday, week: [1; 7], holiday: none }
+pub const every_day = Rota { always_worked: :monday, week: [1; 7], holiday: none, own: [[1; 7]; 5] }
 
 // Every week is the same from the 13th, so a search can stop here.
 pub const horizon = 19
@@ -69,7 +69,11 @@ pub fn schedule_of(rota: Rota) -> Schedule {
 }
 
 pub fn org_of(desks: [Desk], rota: Rota = every_day) -> Org {
-  staff = List.filled_by(desks.size, seat => person_at(seat, desks[seat]))
+  staff = List.filled_by(desks.size, seat => Person {
+    ..person_at(seat, desks[seat]),
+    days_off: Weekday.all.filter(it => rota.own[seat][Int(it)] == 4),
+  })
+
   Org.of(staff, schedule: schedule_of(rota))
 }
 
@@ -103,13 +107,13 @@ pub fn signer_on(desks: [Desk], question: Question, day: Int, rota: Rota = every
   if rota.is_closed(day) { return none }
   var approver: Int = question.requester
   if question.is_for_project
-      and signer_for(desks, question, day, desks[approver].lead) is some(seat) {
+      and signer_for(desks, rota, question, day, desks[approver].lead) is some(seat) {
     return seat
   }
 
   while approver > 0 {
     approver = desks[approver].boss % approver
-    if signer_for(desks, question, day, approver) is some(seat) { return seat }
+    if signer_for(desks, rota, question, day, approver) is some(seat) { return seat }
   }
 
   none
@@ -122,13 +126,14 @@ pub fn is_under(desks: [Desk], seat: Int, senior: Int) -> Bool {
 }
 
 // This notices no circles and carries no limit along. It just gives up after ten desks.
-fn signer_for(desks: [Desk], question: Question, day: Int, approver: Int) -> Int? {
+fn signer_for(desks: [Desk], rota: Rota, question: Question, day: Int, approver: Int) -> Int? {
   Question { requester, cents, .. } = question
   var seat = approver
   for _ in 0..10 {
     Desk { limit, is_away, cover, .. } = desks[seat]
     if seat == requester or is_under(desks, seat, requester) or cents > limit { break }
-    if day > 3 or not is_away[day - 1] { return seat }
+    is_off = rota.own[seat][(day - 1) % 7] == 4
+    if not is_off and (day > 3 or not is_away[day - 1]) { return seat }
     if day < min(cover.from, cover.to) or day > max(cover.from, cover.to) { break }
     if cents > (cover.cap else cents) { break }
     seat = cover.stand_in

@@ -1,5 +1,6 @@
 // One person's record: their limit, when they're away, and who stands in for them.
 import time { Date }
+import ./weekdays { Weekday, weekday_of }
 
 pub type Id = Int
 pub type Dollars = Decimal(2)
@@ -57,6 +58,7 @@ pub data Person {
   title: Text = "",
   manager: Id? = none,
   limit: Limit,
+  days_off: List<Weekday> = [],
   absences: List<Absence> = [],
   handoffs: List<Handoff> = [],
   dotted_lines: List<DottedLine> = [],
@@ -67,9 +69,16 @@ pub fn Person.absence_on(self, day: Date) -> Absence? {
 }
 
 pub fn Person.is_away(self, day: Date) -> Bool {
-  claim result == any absence in @absences { absence.days.first <= day <= absence.days.last }
+  claim result
+    == ((any absence in @absences { absence.days.first <= day <= absence.days.last })
+      or any off in @days_off { Int(off) + 1 == day.weekday() })
 
-  @absence_on(day) is not none
+  @absence_on(day) is not none or @has_day_off(day)
+}
+
+// Where an absence covers a day off, it counts as the absence.
+pub fn Person.has_day_off(self, day: Date) -> Bool {
+  @days_off.any(off => off == weekday_of(day)) and @absence_on(day) is none
 }
 
 pub fn Person.is_away_during(self, days: Span) -> Bool {

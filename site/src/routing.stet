@@ -124,6 +124,11 @@ pub fn route(org: Org, request: Request) -> Trail {
       }
   }
 
+  // Nobody signs on their own day off.
+  claim if result.signing() is some(attempt) {
+    every off in attempt.last().person.days_off { Int(off) + 1 != request.day.weekday() }
+  }
+
   // A signer's authority starts with an approver, and reaches them only by handoffs that allow it.
   claim if result.signing() is some(Attempt { stops, .. }) {
     line.has(stops[0].person.id)
@@ -168,7 +173,8 @@ pub fn route(org: Org, request: Request) -> Trail {
 
 // This reads the record's own dates and caps, so that it shares no helper with the search.
 spec fn may_pass(request: Request, from: Person, to: Id) -> Bool {
-  (any absence in from.absences { absence.days.first <= request.day <= absence.days.last })
+  ((any absence in from.absences { absence.days.first <= request.day <= absence.days.last })
+      or any off in from.days_off { Int(off) + 1 == request.day.weekday() })
     and any handoff in from.handoffs {
       handoff.stand_in == to
         and handoff.days.first <= request.day <= handoff.days.last

@@ -41,6 +41,7 @@ pub fn company(today: Date) -> Org {
     title: staff.title,
     manager: manager_of(staff).map(manager => Int(manager)),
     limit: staff.limit,
+    days_off: if staff == :grace { [:friday] } else { [] },
     absences: absences_of(staff, today),
     handoffs: handoffs_of(staff, today),
     dotted_lines: dotted_lines_of(staff),

@@ -5,6 +5,7 @@ import ./coverage { next_chance, signer_on }
 import ./org { Org }
 import ./people { Id, Limit, Person, Span }
 import ./routing { Trail, highest_limit, project_lead }
+import ./weekdays { weekday_of }
 import ./wording { dates, dollars, short_date }
 
 const end_of_time = Date { year: 9999, month: 12, day: 31 }
@@ -12,6 +13,7 @@ const report_rule = "and nobody signs for someone above them."
 
 pub table Outcome   | label: Str           | tone: Literal {
   away              | "Away"               | "warning"
+  day_off           | "Day off"            | "warning"
   circle            | "In a circle"        | "danger"
   own_request       | "Own request"        | "danger"
   requesters_report | "Requester’s report" | "danger"
@@ -19,13 +21,16 @@ pub table Outcome   | label: Str           | tone: Literal {
   signs             | "Can sign"           | "success"
 }
 
-table outcome_of(ending: Ending) -> Outcome {
-  :uncovered         => :away
-  :circle            => :circle
-  :own_request       => :own_request
-  :requesters_report => :requesters_report
-  :over_limit        => :over_limit
-  :signs             => :signs
+// A desk has no ending if the request goes on to its stand-in.
+fn outcome_of(ending: Ending?, person: Person, day: Date) -> Outcome {
+  match ending {
+    none | some(:uncovered) => if person.has_day_off(day) { :day_off } else { :away }
+    some(:circle) => :circle
+    some(:own_request) => :own_request
+    some(:requesters_report) => :requesters_report
+    some(:over_limit) => :over_limit
+    some(:signs) => :signs
+  }
 }
 
 // `approver` is whose authority this is, and `depth` is how many handoffs away from them.
@@ -53,7 +58,7 @@ pub fn steps_of(org: Org, request: Request, trail: Trail) -> List<Step> {
         depth,
         role: role_of(org, request, attempt, depth),
         limit: stop.limit,
-        outcome: if is_last { outcome_of(attempt.ending) } else { :away },
+        outcome: outcome_of(if is_last { attempt.ending } else { none }, stop.person, request.day),
         reason: if is_last {
           why_it_ends(org, request, attempt)
         } else {
@@ -116,9 +121,10 @@ fn source_of_limit(attempt: Attempt) -> Text {
 }
 
 fn why_away(org: Org, person: Person, day: Date) -> Text {
-  absence =
-    person.absence_on(day) else panic("a request moves to a stand-in only from someone who's away")
-  away = "Is {absence.reason.phrase} {dates(absence.days, day)}"
+  require person.is_away(day)
+
+  away = person.absence_on(day).map(it => "Is {it.reason.phrase} {dates(it.days, day)}")
+    else "Has {weekday_of(day).label}s off"
   handoff = person.handoff_on(day)
     else return "{away}, with no stand-in that day.{missed_handoff(org, person, day)}"
 
