@@ -1,6 +1,11 @@
 // A part-timer's days off, as the whole page shows them.
 import test_tabs { BrowserTab, css, open_tab }
-import ./page_helpers { ask_as, center_on, go_to, row_of, signature, slip, trail, type_days }
+import ./helpers { march }
+import ./page_helpers {
+  ask_as, center_on, go_to, open_form, people_in, row_of, signature, slip, trail, type_days,
+}
+import ./sample
+import ./weekdays { Weekday }
 
 with test_tabs
 
@@ -62,4 +67,61 @@ test "an absence is given in place of a day off that it covers" {
   expect tab.texts(css(".person[aria-current=true] .badge")) == ["Away"]
   tab.click("Everyone")
   expect row_of(tab, "Grace Kim")[0] == "Vacation"
+}
+
+fn toggle_days_off(tab: BrowserTab, name: Str, toggled: [Weekday]) {
+  center_on(tab, name)
+  tab.click("Edit")
+  for weekday in toggled { tab.click(weekday.label) }
+  tab.click("Save")
+}
+
+test "a stand-in is away on their day off" {
+  tab = open_tab("/")
+  toggle_days_off(tab, "Wen", [:monday])
+  expect tab.is_visible("Has Mondays off")
+  expect trail(tab) == "Priya (Away), Tomás (Away), Wen (Day off), Marcus (Can sign)"
+  tab.click("Undo")
+  expect signature(tab) == "Wen Zhao" and not tab.is_visible("Has Mondays off")
+}
+
+test "a request waits for a part-timer's next working day, if there is one" {
+  tab = open_tab("/")
+  toggle_days_off(tab, "Helena", [:thursday, :monday, :tuesday, :wednesday])
+  expect tab.is_visible("Has Mondays, Tuesdays, Wednesdays, and Thursdays off")
+  tab.type("Amount", "40000")
+  go_to(tab, 18)
+  expect trail(tab).ends_with("Helena (Away)")
+  expect slip(tab).ends_with("It has to wait 15 days. | Helena Voss can sign then. | Go to Apr 2")
+
+  toggle_days_off(tab, "Helena", [:friday])
+  expect slip(tab)
+    == "Stuck | Nobody can sign | Waiting won’t help. Everyone who could sign is away on every later working day."
+}
+
+test "a person's form keeps their days off, changes them, or gives them to someone new" {
+  tab = open_form("Grace", "Edit")
+  tab.type("Title", "Auditor")
+  tab.click("Save")
+  var expected = sample.company(march(1)).people
+  expected[11].title = "Auditor"
+  expect people_in(tab) == expected and expected[11].days_off == [:friday]
+
+  toggle_days_off(tab, "Grace", [:friday, :sunday])
+  expected[11].days_off = [:sunday]
+  expect people_in(tab) == expected
+
+  tab.click("Add a report")
+  tab.type("Name", "Ola")
+  tab.click("Tuesday")
+  tab.click("Save")
+  expect people_in(tab)[12].days_off == [:tuesday]
+}
+
+test "a form that was left open can't take away a day off that another tab has given" {
+  (left, right) = (open_form("Wen", "Edit"), open_tab("/"))
+  toggle_days_off(right, "Wen", [:monday])
+  left.click("Save")
+  expect left.has_text(css("dialog [role=alert]"), "This has changed since you opened it.")
+  expect right.is_visible("Has Mondays off")
 }

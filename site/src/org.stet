@@ -106,10 +106,17 @@ pub fn Org.unused_id(self) -> Id {
   id
 }
 
-pub data Details { name: Text, title: Text, manager: Id?, limit: Limit }
+pub data Details {
+  name: Text,
+  title: Text,
+  manager: Id?,
+  limit: Limit,
+  days_off: List<Weekday> = [],
+}
 
 pub fn Details.of(person: Person) -> Details {
-  Details { name: person.name, title: person.title, manager: person.manager, limit: person.limit }
+  Person { name, title, manager, limit, days_off, .. } = person
+  Details { name, title, manager, limit, days_off }
 }
 
 // `before` is what the editor saw, and the change is refused if the chart no longer has that.
@@ -156,11 +163,11 @@ fn Org.people_after(self, id: Id, change: Change) -> List<Person> {
   }
 
   match change {
-    :hire(Details { name, title, manager, limit }) =>
-      copy @people + [Person { id, name, title, manager, limit }]
-    :revise(before, Details { name, title, manager, limit }) => @changing(id, it => {
+    :hire(Details { name, title, manager, limit, days_off }) =>
+      copy @people + [Person { id, name, title, manager, limit, days_off }]
+    :revise(before, Details { name, title, manager, limit, days_off }) => @changing(id, it => {
       if Details.of(it) != before { fail Problem.out_of_date }
-      it = Person { ..it, name, title, manager, limit }
+      it = Person { ..it, name, title, manager, limit, days_off }
     })
     :take_on(report) => @changing(report, it => {
       if it.manager is not none { fail Problem.out_of_date }
@@ -234,8 +241,8 @@ fn exchange<T: Equal + Copy + Owned>(edit items: List<T>, before: T?, after: T?)
 // The rest of this file says what each change should do. It's only used in proofs.
 spec fn is_carried_out(before: [Person], id: Id, change: Change, after: [Person]) -> Bool {
   match change {
-    :hire(Details { name, title, manager, limit }) =>
-      after == before + [Person { id, name, title, manager, limit }]
+    :hire(Details { name, title, manager, limit, days_off }) =>
+      after == before + [Person { id, name, title, manager, limit, days_off }]
     :remove(seen) => {
       staying = before.filter(person => person.id != id)
       after.size == staying.size and any leaver in before {
@@ -257,9 +264,16 @@ spec fn is_carried_out(before: [Person], id: Id, change: Change, after: [Person]
 
 spec fn is_edited(was: Person, id: Id, change: Change, now: Person) -> Bool {
   match change {
-    :revise(seen, Details { name, title, manager, limit }) => {
-      current = Details { name: was.name, title: was.title, manager: was.manager, limit: was.limit }
-      seen == current and now == Person { ..was, name, title, manager, limit }
+    :revise(seen, Details { name, title, manager, limit, days_off }) => {
+      current = Details {
+        name: was.name,
+        title: was.title,
+        manager: was.manager,
+        limit: was.limit,
+        days_off: was.days_off,
+      }
+
+      seen == current and now == Person { ..was, name, title, manager, limit, days_off }
     }
     :take_on(_) => was.manager is none and now == Person { ..was, manager: id }
     :absence(before, after) => now == Person { ..was, absences: now.absences }

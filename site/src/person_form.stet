@@ -2,9 +2,10 @@ import text_search
 import unicode
 import ./asking
 import ./company
-import ./form_parts { ChangeDialog, PersonSelect, Proposal, SumField, limit_in }
+import ./form_parts { ChangeDialog, PersonSelect, Proposal, SumField, WeekdayBoxes, limit_in }
 import ./org { Details }
 import ./people { Id, Person }
+import ./weekdays { Weekday }
 
 // Edits `existing`, or else adds someone. The form starts out with them reporting to `under`.
 // Someone new becomes the manager of `above`.
@@ -15,6 +16,7 @@ pub view PersonForm(existing: Person?, under: Id?, above: Id? = none, on.close) 
   var title = existing?.title else ""
   var manager = under
   var limit = "{existing?.limit else 0}"
+  var days_off = existing?.days_off else List<Weekday>()
 
   fn proposal() -> Proposal {
     most = limit_in(@limit) else return :unready("Enter a spending limit, which may be 0.")
@@ -23,6 +25,7 @@ pub view PersonForm(existing: Person?, under: Id?, above: Id? = none, on.close) 
       title: unicode.trim(@title),
       manager: @manager,
       limit: most,
+      days_off: @days_off,
     }
 
     if @opened_on is some(before) { return :ready([:revise(before, details)]) }
@@ -51,6 +54,7 @@ pub view PersonForm(existing: Person?, under: Id?, above: Id? = none, on.close) 
       hint="The most they may approve in one request, even as a stand-in."
       typed={edit @limit}
     />
+    <WeekdayBoxes legend="Days off, every week" chosen={edit @days_off}/>
   </ChangeDialog>
 }
 

@@ -7,7 +7,7 @@ import ./company
 import ./entries { Entries }
 import ./people { Person }
 import ./person_form { PersonForm }
-import ./wording { dollars }
+import ./wording { dollars, each_week }
 
 type Opened = details | new_report | new_manager
 
@@ -25,6 +25,7 @@ pub view Profile(person: Person) {
             "Can’t approve spending"
           }
         </p>
+        if not person.days_off.is_empty() { <p>"Has {each_week(person.days_off)} off"</p> }
       </hgroup>
       if person.id != asking.requester.id {
         <button on.click={asking.ask_as(person.id)}>"Ask as this person"</button>

@@ -2,6 +2,7 @@
 import locale
 import time { Date }
 import ./people { Dollars, Span }
+import ./weekdays { Weekday }
 
 pub fn dollars(sum: Dollars) -> Text {
   locale.money(sum, "USD", decimals: if sum.units % 100 == 0 { 0 } else { 2 })
@@ -20,6 +21,11 @@ pub fn dates(span: Span, seen_from: Date) -> Text {
 
   first = short_date(span.first, seen_from)
   if span.first == span.last { first } else { "{first} – {short_date(span.last, seen_from)}" }
+}
+
+// Gives "Mondays and Fridays", in the week's order.
+pub fn each_week(chosen: [Weekday]) -> Text {
+  locale.list(Weekday.all.filter(it => chosen.has(it)).map(it => "{it.label}s"))
 }
 
 pub fn initials(name: Str) -> Text {

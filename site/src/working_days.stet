@@ -1,6 +1,5 @@
 // The company's week and its holidays, with the forms that change them.
 import icons { Icon }
-import locale
 import time { Date }
 import unicode
 import widgets/toasts
@@ -11,7 +10,7 @@ import ./form_parts { DateFields, FormDialog, WeekdayBoxes, bad_dates, span_of }
 import ./org { ScheduleChange }
 import ./schedule { Holiday }
 import ./weekdays { Weekday }
-import ./wording { dates }
+import ./wording { dates, each_week }
 
 type Opened = week(List<Weekday>) | holiday(Holiday?)
 
@@ -28,7 +27,7 @@ pub view WorkingDays() {
           <Icon name={icons.pencil}/>"Edit"
         </button>
       </header>
-      <p>{locale.list(Weekday.all.filter(it => @week.has(it)).map(it => "{it.label}"))}</p>
+      <p>{each_week(@week)}</p>
     </section>
     <Group heading="Holidays" adds="Add a holiday" on.add={@opened = :holiday(none)}>
       if @holidays.is_empty() { <li class="muted">"There are none."</li> }

@@ -81,7 +81,7 @@ test "a week of Sunday to Thursday moves the closed days, and outlasts a reload 
   tab.click("Friday")
   tab.click("Sunday")
   tab.click("Save")
-  expect tab.is_visible("Monday, Tuesday, Wednesday, Thursday, and Sunday")
+  expect tab.is_visible("Mondays, Tuesdays, Wednesdays, Thursdays, and Sundays")
   go_to(tab, 19)
   expect slip(tab).starts_with("Closed | Friday")
   go_to(tab, 18)
