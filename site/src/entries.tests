@@ -1,5 +1,5 @@
-import test_tabs { css, open_tab }
-import ./page_helpers { center_on, open_form, signature, type_days }
+import test_tabs { BrowserTab, css, open_tab }
+import ./page_helpers { center_on, go_to, open_form, signature, type_days }
 
 with test_tabs
 
@@ -105,4 +105,45 @@ test "a request can be charged to a new project, until its dotted line is delete
   expect signature(tab) == "Grace Kim"
   tab.click("Delete Audit, Led by Grace Kim")
   expect signature(tab) == "Wen Zhao" and tab.value("Charged to") == ""
+}
+
+fn is_called_unused(tab: BrowserTab) -> Bool { tab.has_text(css(".effect"), "wouldn’t be used") }
+
+test "a handoff is called unused just when each of its days is closed or finds its owner in" {
+  tab = open_form("Grace", "Add a handoff")
+  expect tab.value("First day") == ""
+  tab.type("Who stands in", "Ingrid Solberg, Finance director")
+
+  // Her Friday the 26th is a holiday.
+  for (first, last, is_unused) in [(1, 12, false), (1, 4, true), (5, 5, false), (20, 31, true)] {
+    type_days(tab, first, last)
+    expect is_called_unused(tab) == is_unused
+  }
+
+  tab.type("Last day", "9999-12-31")
+  expect not is_called_unused(tab)
+}
+
+test "a run of closed days isn't suggested, though a handoff for it can be saved" {
+  tab = open_form("Priya", "Add a handoff")
+  tab.type("Who stands in", "Wen Zhao, Hardware manager")
+  type_days(tab, 17, 19)
+  tab.click("Save")
+  go_to(tab, 18)
+  tab.click("Add a handoff")
+  expect tab.value("First day") == "" and tab.value("Last day") == ""
+
+  tab.type("Who stands in", "Wen Zhao, Hardware manager")
+  type_days(tab, 20, 20)
+  expect is_called_unused(tab)
+  tab.click("Save")
+  expect tab.is_visible("Mar 20, up to $5,000")
+}
+
+test "the form warns of a stand-in's day off" {
+  tab = open_form("Marcus", "Add a handoff")
+  tab.type("Who stands in", "Grace Kim, Controller")
+  expect tab.texts(css(".effect")) == [
+    "Grace Kim could sign up to $15,000. But they have a day off of their own within these days.",
+  ]
 }

@@ -55,7 +55,7 @@ pub view AbsenceForm(person: Person, before: Absence?, on.close) {
 }
 
 pub view HandoffForm(person: Person, before: Handoff?, on.close) {
-  live suggested = before?.days else person.next_uncovered(asking.day)
+  live suggested = before?.days else person.next_uncovered(asking.day, company.org.schedule)
   var first = @suggested?.first
   var last = @suggested?.last
   var stand_in = before?.stand_in
@@ -103,10 +103,13 @@ view Effect(person: Person, handoff: Handoff) {
   <p class="alert effect">
     <span>
       "{stand_in.name} could sign up to {dollars(handed_on(person.limit, handoff, stand_in))}."
-      if not person.is_away_during(handoff.days) {
-        " But {person.name} isn’t away on these days, so the handoff wouldn’t be used."
-      } else if stand_in.is_away_during(handoff.days) {
+      if not company.org.schedule.finds_away(person, handoff.days) {
+        " But {person.name} isn’t away on any working day within these dates,"
+        " so the handoff wouldn’t be used."
+      } else if stand_in.has_absence_during(handoff.days) {
         " But they have time away of their own within these days."
+      } else if company.org.schedule.finds_away(stand_in, handoff.days) {
+        " But they have a day off of their own within these days."
       }
     </span>
   </p>

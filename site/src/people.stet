@@ -1,5 +1,6 @@
 // One person's record: their limit, when they're away, and who stands in for them.
 import time { Date }
+import ./schedule { Schedule }
 import ./weekdays { Weekday, weekday_of }
 
 pub type Id = Int
@@ -81,7 +82,7 @@ pub fn Person.has_day_off(self, day: Date) -> Bool {
   @days_off.any(off => off == weekday_of(day)) and @absence_on(day) is none
 }
 
-pub fn Person.is_away_during(self, days: Span) -> Bool {
+pub fn Person.has_absence_during(self, days: Span) -> Bool {
   @absences.any(absence => absence.days.overlaps(days))
 }
 
@@ -95,11 +96,13 @@ pub fn Person.handoff_on(self, day: Date) -> Handoff? {
   @handoffs.first_where(handoff => handoff.days.has(day))
 }
 
-// The earliest whole run of days without a handoff, in one absence, that ends on or after `day`.
-pub fn Person.next_uncovered(self, day: Date) -> Span? {
+// The earliest whole run of days without a handoff, in one absence, that ends on or after `day`
+// and isn't all closed days.
+pub fn Person.next_uncovered(self, day: Date, schedule: Schedule) -> Span? {
   // A handoff for these days would be used, and wouldn't be refused for sharing a day.
   claim if result is some(run) {
     day <= run.last
+      and (any worked: Date { run.has(worked) and not schedule.is_closed(worked) })
       and (any absence in @absences { absence.days.has(run.first) and absence.days.has(run.last) })
       and every handoff in @handoffs { not run.overlaps(handoff.days) }
   }
@@ -114,7 +117,7 @@ pub fn Person.next_uncovered(self, day: Date) -> Span? {
     runs = runs.flat_map(run => run.without(handoff.days))
   }
 
-  runs.filter(run => day <= run.last).min_by(run => run.first)
+  runs.filter(run => day <= run.last and schedule.works_during(run)).min_by(run => run.first)
 }
 
 pub fn Person.lead_of(self, project: Str) -> Id? {

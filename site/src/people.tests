@@ -1,4 +1,5 @@
 import ./helpers { away, days, hand_to, march }
+import ./model { Rota }
 
 test "an absence and a handoff each include their first and last days" {
   person = Person {
@@ -35,7 +36,7 @@ fn spans_of(marks: [Mark]) -> List<Span> {
   spans
 }
 
-fn uncovered_by_walking(person: Person, from: Int) -> Span? {
+fn uncovered_by_walking(person: Person, from: Int, rota: Rota) -> Span? {
   for start in from..=9 {
     absence = person.absence_on(march(start)) else continue
     if person.handoff_on(march(start)) is not none { continue }
@@ -45,7 +46,9 @@ fn uncovered_by_walking(person: Person, from: Int) -> Span? {
     }
 
     while last < absence.days.last.day and person.handoff_on(march(last + 1)) is none { last += 1 }
-    return days(first, last)
+    for day in first..=last {
+      if not rota.is_closed(day) { return days(first, last) }
+    }
   }
 
   none
@@ -55,6 +58,7 @@ test "the next uncovered run is the one that a walk through the days finds" (
   absent: [Mark; 8],
   covered: [Mark; 8],
   is_reversed: Bool,
+  rota: Rota,
 ) {
   var person = Person {
     id: 1,
@@ -70,7 +74,10 @@ test "the next uncovered run is the one that a walk through the days finds" (
   }
 
   for day in 1..=9 {
-    expect person.next_uncovered(march(day)) == uncovered_by_walking(person, day)
+    for it in [model.every_day, rota] {
+      expect person.next_uncovered(march(day), model.schedule_of(it))
+        == uncovered_by_walking(person, day, it)
+    }
   }
 }
 
@@ -85,7 +92,8 @@ test "an uncovered run, or a handoff, may last until the end of time" {
     handoffs: [hand_to(2, 3, 5)],
   }
 
-  expect person.next_uncovered(march(2)) == days(1, 2) and person.next_uncovered(end) == rest
+  expect person.next_uncovered(march(2), Schedule {}) == days(1, 2)
+    and person.next_uncovered(end, Schedule {}) == rest
   person.handoffs.push(Handoff { stand_in: 2, days: rest })
-  expect person.next_uncovered(march(3)) is none
+  expect person.next_uncovered(march(3), Schedule {}) is none
 }

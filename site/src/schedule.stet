@@ -1,6 +1,6 @@
 // When the company works: its week, and its holidays.
 import time { Date }
-import ./people { Span }
+import ./people { Person, Span }
 import ./turns { days_to_try }
 import ./weekdays { Weekday, weekday_of }
 
@@ -31,4 +31,15 @@ pub fn Schedule.works_during(self, span: Span) -> Bool {
 
   days = days_to_try(span.first, @holidays.map(holiday => holiday.days))
   days.any(day => day <= span.last and not @is_closed(day))
+}
+
+// Whether someone is away on any working day in the span, which is when a handoff is used.
+pub fn Schedule.finds_away(self, person: Person, span: Span) -> Bool {
+  claim result == any day: Date {
+    span.has(day) and not @is_closed(day) and person.is_away(day)
+  }
+
+  spans = @holidays.map(holiday => holiday.days) + person.absences.map(absence => absence.days)
+  days = days_to_try(span.first, spans)
+  days.any(day => day <= span.last and not @is_closed(day) and person.is_away(day))
 }

@@ -1,4 +1,4 @@
-import ./helpers { days, holiday, march }
+import ./helpers { away, days, holiday, march }
 import ./model { FarDay, Rota }
 
 test "a day is closed if its weekday isn't worked, or if it's any day of a holiday" {
@@ -16,5 +16,20 @@ test "a span has a working day just when a walk through it finds one" (rota: Rot
     span = days(first, last)
     expect model.schedule_of(rota).works_during(span)
       == span.first.through(span.last).any(date => not rota.is_closed(date.day))
+  }
+}
+
+test "someone is away on a working day just when a walk through the span finds that" (
+  rota: Rota,
+  first: FarDay,
+  absent: FarDay,
+) {
+  days_off = Weekday.all.filter(it => rota.own[0][Int(it)] == 4)
+  person = Person { id: 1, name: "Ann", limit: 0, days_off, absences: [away(absent, absent + 1)] }
+  var is_found = false
+  for day in first..=model.horizon {
+    is_away = absent <= day <= absent + 1 or rota.own[0][(day - 1) % 7] == 4
+    if is_away and not rota.is_closed(day) { is_found = true }
+    expect model.schedule_of(rota).finds_away(person, days(first, day)) == is_found
   }
 }
