@@ -2,10 +2,12 @@ import icons { Icon }
 import extra/zoomable { Zoom, Zoomable }
 import ./asking
 import ./company
-import ./drawing { Frame, Journey, frame_of, path_of, step_at }
+import ./drawing { Aim, Frame, Journey, close_up, frame_of, path_of, step_at }
 import ./layout { Card, Chart, Part, card_height, card_width, chart_around }
+import ./people { Id }
 import ./person_picker { Nameplate, PersonPicker }
 import ./screen
+import ./steps { Step }
 import ./wording { dates, dollars, short_date }
 
 live shown = chart_around(company.org, asking.center, asking.day)
@@ -19,12 +21,14 @@ live journey = Journey {
 
 pub view OrgChart() {
   var zoom = Zoom()
+  live wanted = cards_to_show(@shown, asking.told, asking.requester.id)
+  live places = @wanted.map(card => (card.x, card.y))
 
-  // The whole chart would be too small to read on a phone, so there it starts close to its center.
+  // The whole chart would be too small to read on a phone, so there it starts close up.
   task aim {
-    restart on asking.center.id, @frame, screen.is_narrow
+    restart on asking.center.id, @frame, @places, screen.is_narrow
 
-    @zoom = if screen.is_narrow { close_up(@frame, screen.width) } else { Zoom() }
+    @zoom = if screen.is_narrow { zoom_to(close_up(@wanted, screen.width), @frame) } else { Zoom() }
   }
 
   <section id="chart" class="panel chart">
@@ -61,13 +65,18 @@ pub view OrgChart() {
   </section>
 }
 
-// This aims between the manager and the manager's stand-in, where a request usually goes first.
-fn close_up(whole: Frame, pixels: Int) -> Zoom {
+// The signer's card, and with it the center if that's someone whom the reader has asked to see.
+fn cards_to_show(chart: Chart, steps: [Step], requester: Id) -> List<Card> {
+  signer = chart.cards.first_where(card => step_at(card, steps)?.outcome == :signs) else return []
+  if chart.cards[0].person.id == requester { [signer] } else { [signer, chart.cards[0]] }
+}
+
+fn zoom_to(aim: Aim, whole: Frame) -> Zoom {
   (width, height) = (F64(whole.width), F64(whole.height))
   Zoom(
-    scale: 0.9 * width / F64(pixels),
-    x: F64(110 - whole.left) / width,
-    y: F64(-100 - whole.top) / height,
+    scale: width / F64(aim.width),
+    x: F64(aim.x - whole.left) / width,
+    y: F64(aim.y - whole.top) / height,
   )
 }
 

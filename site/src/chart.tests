@@ -1,4 +1,6 @@
-import test_tabs { BrowserTab, css, open_tab }
+import test_tabs { BrowserTab, css, open_blank_tab, open_tab, wait }
+import ./page_helpers { center_on }
+import ./sample { Story }
 
 with test_tabs
 
@@ -50,4 +52,44 @@ test "a line meets the two cards that it joins" {
   expect (line.x + line.width / 2.0 - sam.x - sam.width / 2.0).abs() < 1.0
   expect (line.y + line.height - sam.y).abs() < 3.0
   expect (line.y - priya.y - priya.height).abs() < 3.0
+}
+
+fn open_on_phone(width: Int) -> BrowserTab {
+  tab = open_blank_tab()
+  tab.resize(width, 740)
+  tab.visit("/")
+  tab
+}
+
+fn is_in_sight(tab: BrowserTab, card: Str) -> Bool {
+  // The cards glide to their places.
+  tab.set_reduced_motion(true)
+  wait(1s)
+  (inner, outer) = (tab.bounding_box(css(card)), tab.bounding_box(css(".canvas")))
+  outer.x <= inner.x
+    and inner.x + inner.width <= outer.x + outer.width
+    and outer.y <= inner.y
+    and inner.y + inner.height <= outer.y + outer.height
+}
+
+test "on a phone, the signer's card is in sight and large enough to read" {
+  set_time_limit(120s)
+  tab = open_on_phone(each(320, 390, 639))
+  expect is_in_sight(tab, ".signer") and tab.bounding_box(css(".signer")).width > 140.0
+  for story in Story.all.filter(it => it != :gap) {
+    tab.click(story.label)
+    expect is_in_sight(tab, ".signer")
+  }
+
+  // Helena is at the top, and Ingrid stands in for her.
+  tab.type("Amount", "28000")
+  tab.type("Date", "2027-03-22")
+  expect is_in_sight(tab, ".signer")
+}
+
+test "on a phone, someone who's put in the center stays in sight with the signer" {
+  set_time_limit(120s)
+  tab = open_on_phone(390)
+  center_on(tab, each("Priya", "Jonas"))
+  expect is_in_sight(tab, ".signer") and is_in_sight(tab, ".person[aria-current=true]")
 }

@@ -23,6 +23,29 @@ pub fn frame_of(chart: Chart) -> Frame {
   Frame { left, top, width, height }
 }
 
+// The point to put in the middle of a phone's screen, and how much of the frame's width to show.
+pub data Aim { x: Int, y: Int, width: Int }
+
+// The chart is at least this many pixels high on a phone, above its zoom buttons.
+const least_pixels_high = 320
+
+// This aims between the manager and the manager's stand-in, where a request usually goes first. It
+// then moves, and draws back, only as far as it has to for the wanted cards to be in sight.
+pub fn close_up(wanted: [Card], pixels: Int) -> Aim {
+  usual = Aim { x: 110, y: -100, width: pixels * 10 / 9 }
+  if wanted.is_empty() { return usual }
+
+  (left, across) = extent(wanted.map(card => card.x), card_width, 0)
+  (top, down) = extent(wanted.map(card => card.y), card_height, 0)
+  width = max(usual.width, max(across, (down * pixels).ceil_div(least_pixels_high)))
+  height = max(down, least_pixels_high)
+  Aim {
+    x: usual.x.clamp(left + across - width.ceil_div(2), left + width / 2),
+    y: usual.y.clamp(top + down - height.ceil_div(2), top + height / 2),
+    width,
+  }
+}
+
 fn extent(middles: [Int], card_size: Int, least: Int) -> (Int, Int) {
   (some(low), some(high)) = (middles.min(), middles.max()) else panic("a chart has a center")
   size = max(least, high - low + card_size + 2 * margin)
