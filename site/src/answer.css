@@ -12,6 +12,7 @@ p, h2, ol { margin: 0 }
   overflow-wrap: anywhere;
 }
 
+.slip:last-child { margin-bottom: 0.75rem }
 .slip:has(.unsigned) { border-top-color: var(--destructive) }
 .slip:has(.closed) { border-top-color: var(--muted-foreground) }
 .sum { padding-inline-end: 6rem; font: 700 2rem/1.2 var(--font-heading) }
@@ -53,10 +54,30 @@ p, h2, ol { margin: 0 }
   to { clip-path: inset(0 -5% 0 0) }
 }
 
-.trail { padding: 0.5rem 0.25rem 0; overflow-wrap: anywhere }
+/* The hint's own place, after the last step, is clipped away. So it's seen only while the end of
+   the trail is out of sight, and it's stuck to the foot of the window. */
+.trail { --hint: 2.75rem; padding: 0.5rem 0.25rem 0; clip-path: inset(0 -1rem var(--hint)); overflow-wrap: anywhere }
+
+.more {
+  position: sticky;
+  bottom: 0;
+  display: flex;
+  gap: 0.25rem;
+  align-items: center;
+  justify-content: center;
+  height: var(--hint);
+  padding-top: 1.1rem;
+  background: linear-gradient(transparent, var(--paper) 45%);
+  color: var(--pen);
+  font-size: 0.8125rem;
+  font-weight: 600;
+  pointer-events: none;
+}
+
 .trail h2 { margin-bottom: 0.75rem }
 ol { padding: 0; list-style: none }
 li { position: relative; display: flex; gap: 0.75rem; margin: 0; padding-bottom: 1.1rem }
+li:last-child { padding-bottom: 0 }
 li > div { flex: 1; min-width: 0 }
 li header { display: flex; gap: 0.5rem; align-items: center; justify-content: space-between }
 

@@ -76,6 +76,7 @@ pub view TrailList(on.pick: Id) {
         <TrailStep step={step} on.pick={on.pick(step.person.id)}/>
       }
     </ol>
+    <p class="more" aria-hidden="true">"More below"<Icon name={icons.chevron_down}/></p>
   </section>
 }
 

@@ -1,5 +1,5 @@
 // What the slip and the trail show when someone is passed over, or nobody is asked.
-import test_tabs { BrowserTab, css }
+import test_tabs { BrowserTab, css, open_tab }
 import ./helpers { ann, holiday, small_org }
 import ./org { Org }
 import ./schedule { Schedule, monday_to_friday }
@@ -134,4 +134,24 @@ test "a closed slip names the holiday before the weekday, and who signs after it
   expect tab.texts(css(".standing")) == ["It has to wait {wait}.", "Dev can sign then."]
   tab.click("Go to Mar 10")
   expect signature(tab) == "Dev"
+}
+
+// The hint is clipped unless it has moved up over the steps.
+fn shows_more(tab: BrowserTab, window_height: Int) -> Bool {
+  (hint, steps) = (tab.bounding_box(css(".more")), tab.bounding_box(css(".trail ol")))
+  foot = hint.y + hint.height
+  foot <= steps.y + steps.height and (foot - F64(window_height)).abs() < 1.0
+}
+
+test "a trail says that there's more just while the window's foot cuts it off" {
+  set_time_limit(120s)
+  tab = open_tab("/")
+  tab.click("Nobody’s in")
+  width = each(1280, 390)
+  tab.resize(width, 1400)
+  expect not shows_more(tab, 1400)
+  tab.resize(width, 680)
+  expect shows_more(tab, 680)
+  tab.scroll_by(css(".slip"), 0.0, 400.0)
+  expect not shows_more(tab, 680)
 }

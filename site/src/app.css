@@ -31,7 +31,8 @@ h1 :global(svg) { width: 1.2em; height: 1.2em; color: var(--pen) }
     top: 3.5rem;
     grid-area: 1 / 2 / 4;
     max-height: calc(100dvh - 3.5rem);
-    padding: 0 2px 0.75rem;
+    padding: 0 2px;
+    scroll-padding-bottom: 3rem;
     overflow-y: auto;
   }
 }
