@@ -4,7 +4,7 @@ import ./attempts { Attempt, Request, can_be_signed, is_faithful }
 import ./org { Org }
 import ./people { Id, Person, Span }
 import ./routing { approvers, route }
-import ./turns { are_alike, days_to_try }
+import ./turns { are_alike, day_after, days_to_try }
 
 part proofs/coverage
 

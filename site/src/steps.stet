@@ -5,10 +5,10 @@ import ./coverage { next_chance, signer_on }
 import ./org { Org }
 import ./people { Id, Limit, Person, Span }
 import ./routing { Trail, highest_limit, project_lead }
+import ./turns { end_of_time }
 import ./weekdays { weekday_of }
 import ./wording { dates, dollars, short_date }
 
-const end_of_time = Date { year: 9999, month: 12, day: 31 }
 const report_rule = "and nobody signs for someone above them."
 
 pub table Outcome   | label: Str           | tone: Literal {

@@ -52,11 +52,3 @@ proof fn alike_days_agree(org: Org, request: Request, one: Date, other: Date, at
 
   prove every stop in attempt.stops { org.people.has(stop.person) }
 }
-
-proof fn day_after(day: Date) {
-  claim every later: Date {
-    (day < later) == (day.plus_days(1) is some(next) and next <= later)
-  } by {
-    time.epoch_day_round_trip(later)
-  }
-}
