@@ -53,7 +53,9 @@ pub fn approvers(org: Org, request: Request) -> List<Id> {
 
   managers = org.managers_of(request.requester)
   lead = project_lead(org, request) else return managers
-  [lead] + managers.filter(manager => manager != lead)
+  others = managers.filter(manager => manager != lead)
+  prove others.all_distinct(id => id) and not others.has(lead)
+  [lead] + others
 }
 
 // The most that any approver could sign, leaving out a lead who's passed over.
@@ -158,6 +160,7 @@ pub fn route(org: Org, request: Request) -> Trail {
   }
 
   if org.schedule.is_closed(request.day) { return Trail { attempts: [] } }
+  prove org.has(request.requester)
   to_ask = approvers(org, request)
   seniors = to_ask[if project_lead(org, request) is none { 0 } else { 1 }..]
   var attempts = List<Attempt>()

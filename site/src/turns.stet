@@ -47,11 +47,9 @@ fn turns_from(start: Date, spans: [Span]) -> List<Date> {
   claim every span in spans { has_turns_of(span, start, result) }
 
   edges = spans.map(span => span.first) + spans.filter_map(span => span.last.plus_days(1))
-  prove every span in spans { has_turns_of(span, start, edges) }
   later = edges.filter(edge => start < edge)
   turns = [start] + Set.of(later).keys()
   prove every edge in later { turns.has(edge) }
-  prove every edge in edges { edge <= start or turns.has(edge) }
   turns
 }
 

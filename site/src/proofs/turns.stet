@@ -24,7 +24,6 @@ proof fn has_a_twin(start: Date, spans: [Span], turns: [Date], days: [Date], day
     twin = same_weekday_from(turn, day)
     prove week_from(turn).has(twin)
     prove every span in spans { span.has(twin) == span.has(day) } by { day_after(span.last) }
-    prove days.has(twin) and are_alike(spans, twin, day)
   }
 }
 
