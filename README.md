@@ -6,9 +6,10 @@ organization's managers, dotted lines and stand-ins to find who can approve a re
 - **Ask.** Say who's asking, for how much, and when. The slip names the signer, and the trail
   explains each desk on the way. The sample company has six cases to try.
 - **Look ahead.** The calendar strip names the signer on each day of four weeks, and marks the days
-  that have none. The Everyone tab counts those days for each person.
+  that have none. The Everyone tab counts those days for each person. "Working days" sets the
+  company's week and its holidays, and the strip grays the days when it's closed.
 - **Browse and edit.** Choose a card to center the chart on it. That person's record is underneath,
-  with their limit, time away, handoffs and dotted lines. Edits can be undone.
+  with their limit, days off, time away, handoffs and dotted lines. Edits can be undone.
 - **Make it yours.** The ⋯ menu starts a new chart or downloads this one, and the folder opens a
   download. The chart is kept in your browser, and nothing is sent anywhere.
 
@@ -55,7 +56,9 @@ Some smaller rules:
 - A new handoff suggests the earliest run of days without a handoff, within one absence, that ends
   on or after the request's date and isn't all closed days. It gives the whole run, or no dates if
   there's none.
-- "Who's away" includes days off, and leaves out closed days.
+- "Who's away" includes days off, and leaves out closed days. The cards and Everyone's "That day"
+  still give each person's own state on a closed day, so someone may be "In" on a Saturday.
+- A person may have all seven days off. The handoff form warns of a stand-in's days off.
 - A chart from before there were working days opens with all seven, no holidays and no days off.
   The sample and a new chart work Monday to Friday.
 - Sums are in dollars, and a limit is for one request.
@@ -68,9 +71,10 @@ Some smaller rules:
   downloaded from the ⋯ menu, to mend by hand.
 - A card with a handoff's dates shows the most that the handoff allows.
 - The sample's dates count from this week's Monday until it's edited. Its cases are offered only
-  until then.
-- On a phone, the chart opens with the signer's card in sight. A trail that's cut off at the
-  window's foot says that there's more.
+  until then. An unedited sample isn't stored, so a browser that had the old one now has the new.
+- On a phone, the chart opens with the signer's card in sight, even if the requester's then isn't.
+  If it's centered on someone else, it draws back to show them and the signer.
+- A trail that's cut off at the window's foot says that there's more.
 
 ## Limits
 
@@ -98,44 +102,53 @@ what a view passes to those functions, or what it draws.
 - A handoff never raises a spending limit. What's signed is within the limit of the signer, the
   limits of those they stand in for, and every cap between them.
 - If stand-ins point at each other, the next approver is asked.
-- Nobody signs on a day when they're away.
+- Nobody is asked, and so nobody signs, on a holiday or on a weekday that isn't worked.
+- Nobody signs during an absence, or on their own day off.
 - The approvers are just the project's lead, and then the requester's managers from the nearest up.
   None is asked twice in their own right.
-- The first person reached who can sign is the answer. It's "nobody" only if no approver can sign,
-  and nor can any stand-in that these rules lead to.
+- The first person reached who can sign is the answer. On a working day, it's "nobody" only if no
+  approver can sign, and nor can any stand-in that these rules lead to.
 - The search always ends, and never panics.
 - The "highest limit" that's worked out for the slip is the highest among the approvers who don't
   report to the requester. Which reason the slip gives is only tested.
 
-**Proved of other days,** in `coverage.stet`.
+**Proved of other days,** in `coverage.stet`, `schedule.stet` and `turns.stet`.
 
 - The calendar's signer for a day is the one that the search finds for the same request on that day,
-  and its stuck days are just those that have none. Choosing the four weeks, and joining the days
-  into bars, are only tested.
-- The day that a stuck request is offered is the earliest later one that has a signer. If none is
-  offered, no later day has one.
+  and its stuck days are just the working days that have none. Choosing the four weeks, and joining
+  the days into bars and gaps, are only tested.
+- The day that a closed or stuck request is offered is the earliest later one that has a signer. If
+  none is offered, no later day has one.
+- The check behind the handoff form's "wouldn't be used" says so just when each of the handoff's
+  days is closed or finds its owner in.
 
 **Proved of charts and edits,** in `problems.stet`, `org.stet` and `people.stet`.
 
 - Every chart is sound. It has at least one person, each with a name and an id of their own.
   Reporting lines have no circles, everyone who's named exists, and nobody is their own stand-in or
   lead. No two of a person's absences, or of their handoffs, overlap, and each of their dotted lines
-  names a different project. This is checked at run time, on every edit and load. The proof is that
-  no chart skips the check, and that it refuses all unsound charts and no others. Which message it
-  gives is only tested.
-- An accepted change does just what it says, and leaves every other field and person alone. When
-  someone leaves, their reports move to their manager, and the handoffs and dotted lines to them end.
+  names a different project. The week has a working day, each holiday has a name, and no two
+  holidays overlap. This is checked at run time, on every edit and load. The proof is that no chart
+  skips the check, and that it refuses all unsound charts and no others. Which message it gives is
+  only tested.
+- An accepted change, to a person, the week or a holiday, does just what it says, and leaves the
+  rest of the chart alone. When someone leaves, their reports move to their manager, and the
+  handoffs and dotted lines to them end.
 - A change is refused just when it would make the chart unsound, or what it edits has changed or
   gone. For a removal, that's the leaver's own record, and not who reports or hands off to them.
   The chart then stays as it was. That a form with two changes makes both or neither is only tested.
 - Any dates that are suggested for a new handoff are within one absence, share no day with another
-  handoff, and end on or after the request's date. That they're the earliest such run, are all of
-  it, and are given whenever there is one, is only tested, against a walk through the days.
+  handoff, have a working day, and end on or after the request's date. That they're the earliest
+  such run, are all of it, and are given whenever there is one, is only tested, against a walk
+  through the days.
 
 **Only tested.**
 
 - That the page asks about what was typed, and shows what was found. The slip, the trail, the chart,
-  the calendar and the table are compared with a plain model, on generated charts of five people.
+  the calendar and the table are compared with a plain model, on generated charts of five people,
+  with generated weeks, holidays and days off.
+- That a chart with seven working days, no holidays and no days off gets the answers that it did
+  before there were any, and that the old sample opens so from a file or from the browser.
 - That a request which reaches none of its requester's reports has the trail that it would have if
   they had none.
 - The note about a shared name, and the reading of sums.
@@ -143,16 +156,18 @@ what a view passes to those functions, or what it draws.
   back.
 - That someone new never gets the id of someone who has gone. Ids are random, so this is only very
   likely.
-- The trail's words, the "Who's away" lanes, the chart's layout and lines, undo, saving, files, and
-  edits from two tabs. So is that nothing outside the search panics.
+- The trail's words, the "Who's away" lanes, the chart's layout and lines, what's in sight, undo,
+  saving, files, and edits from two tabs. So is that nothing outside the search panics.
 
 ## The code
 
 | In site/src | Job |
 |-|-|
 | people, problems, org | What a chart is, and how it changes |
+| weekdays, schedule | When the company works |
+| turns | The few days that stand for all later ones |
 | attempts, routing, coverage | Who signs, on one day and on many |
-| proofs/ | The lemmas behind the claims about who signs |
+| proofs/ | The lemmas behind the claims about who signs, and when |
 | steps, wording, layout, drawing | The trail's words and the chart's geometry |
 | sums | Reading a sum that's typed |
 | sample, chart_file | The first chart, and the file format |
