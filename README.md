@@ -33,6 +33,16 @@ These add to the brief in SPEC.md.
   the day too, the page gives the absence.
 - **A closed or stuck request is offered the earliest later day with a signer,** however far off,
   and that signer is named. The wait is in calendar days.
+- **A stuck slip suggests a stand-in** for the first person in the trail who's away with none that
+  day. It's the colleague who's in and has the lowest limit that covers the amount, and a tie goes to
+  the first in the handoff form's list. "Set up this handoff" opens that form, with no cap, and with
+  its usual dates if they include the request's day, or else that day alone. The chart changes only
+  when it's saved.
+- **A suggested handoff gets the request signed,** by the person who was suggested. The other rules
+  still hold, so the requester and their reports are never suggested, or given a stand-in. Nor is a
+  stand-in suggested for someone whose limit in the trail is below the amount: the next person who's
+  away with none is taken instead. So for Sam's $7,500 on the sample's stuck Thursday, it's Wen for
+  Marcus, since Priya has only $5,000 to hand on.
 - **Nobody signs for someone above them.** Anyone who reports to the requester, directly or through
   others, is passed over, as a stand-in or as a project's lead. A dotted line isn't reporting. Their
   desk ends that line, whether they're in or away and whatever their limit, and the request goes to
