@@ -141,3 +141,48 @@ fn signer_for(desks: [Desk], rota: Rota, question: Question, day: Int, approver:
 
   none
 }
+
+// Who's away and who should stand in. This tries each handoff in turn, and sees who then signs.
+pub fn suggestion(desks: [Desk], question: Question, rota: Rota) -> (Int, Int)? {
+  day = question.day
+  if signer_on(desks, question, day, rota: rota) is not none { return none }
+  for approver in approvers_of(desks, question) {
+    owner = uncovered_from(desks, rota, day, approver) else continue
+
+    // The names are in the order of the seats.
+    for seat in List.filled_by(5, at => at).sorted_by(at => (desks[at].limit, at)) {
+      var tried: List<Desk> = desks
+      tried[owner].cover = Cover { stand_in: seat, from: day, to: day, cap: none }
+      if not rota.is_closed(day) and signer_for(tried, rota, question, day, approver) == seat {
+        return (owner, seat)
+      }
+    }
+  }
+
+  none
+}
+
+fn approvers_of(desks: [Desk], question: Question) -> List<Int> {
+  var seat: Int = question.requester
+  var line: List<Int> = if question.is_for_project { [desks[seat].lead] } else { [] }
+  while seat > 0 {
+    seat = desks[seat].boss % seat
+    line.push(seat)
+  }
+
+  line
+}
+
+// Follows an approver's stand-ins to someone who's away and has none.
+fn uncovered_from(desks: [Desk], rota: Rota, day: Day, approver: Int) -> Int? {
+  var seat = approver
+  for _ in 0..10 {
+    Desk { is_away, cover, .. } = desks[seat]
+    if rota.own[seat][day - 1] != 4 and not is_away[day - 1] { break }
+    is_covered = min(cover.from, cover.to) <= day <= max(cover.from, cover.to)
+    if cover.stand_in == seat or not is_covered { return seat }
+    seat = cover.stand_in
+  }
+
+  none
+}
