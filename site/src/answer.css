@@ -48,6 +48,7 @@ p, h2, ol { margin: 0 }
 .closed { color: var(--muted-foreground) }
 .closed::before { content: none }
 .standing + .standing { margin-top: -0.5rem }
+.suggestion { display: grid; gap: 0.5rem; margin-top: 0.25rem; padding-top: 0.625rem; border-top: 1px solid var(--border) }
 
 @keyframes write {
   from { clip-path: inset(0 100% 0 0) }

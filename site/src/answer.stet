@@ -7,7 +7,9 @@ import ./attempts { Attempt, Request }
 import ./company
 import ./coverage { next_chance, signer_on }
 import ./people { Id }
+import ./person_picker { by_name }
 import ./steps { Step, why_waiting_fails }
+import ./suggestions { Suggestion, suggest }
 import ./weekdays { weekday_of }
 import ./wording { dollars, short_date }
 
@@ -23,6 +25,7 @@ pub view Slip() {
         <Signature attempt={attempt}/>
       } else {
         <NoSignature request={request}/>
+        <SuggestedStandIn request={request}/>
       }
     } else {
       <p class="muted">
@@ -64,6 +67,17 @@ view NoSignature(request: Request) {
     <button on.click={asking.pick_day(day)}>"Go to {short_date(day, request.day)}"</button>
   } else {
     <p class="standing">{why_waiting_fails(company.org, request)}</p>
+  }
+}
+
+view SuggestedStandIn(request: Request) {
+  live listed = by_name(company.org.people)
+
+  if suggest(company.org, request, @listed) is some(Suggestion { owner, handoff }) {
+    stand_in = company.org.person(handoff.stand_in)
+    <div class="suggestion">
+      <p>"{stand_in.name} could sign it for {company.org.person(owner).name}"</p>
+    </div>
   }
 }
 

@@ -3,7 +3,7 @@ import test_tabs { BrowserTab, css, open_tab }
 import ./helpers { ann, holiday, small_org }
 import ./org { Org }
 import ./schedule { Schedule, monday_to_friday }
-import ./page_helpers { ask_as, center_on, open_form, open_on, signature, trail, type_days }
+import ./page_helpers { ask_as, open_form, open_on, revise, signature, trail, type_days }
 
 with test_tabs
 
@@ -25,13 +25,6 @@ fn charged_to_board(requester: Str, lead: Str) -> BrowserTab {
   ask_as(tab, requester, 1)
   tab.type("Charged to", "Board")
   tab
-}
-
-fn revise(tab: BrowserTab, name: Str, field: Str, typed: Str) {
-  center_on(tab, name)
-  tab.click("Edit")
-  tab.type(field, typed)
-  tab.click("Save")
 }
 
 test "Sam doesn't sign for his own manager, in any part of the page" {

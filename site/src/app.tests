@@ -2,7 +2,7 @@ import test_tabs { BrowserTab, css, open_tab }
 import ./helpers { away, hand_to }
 import ./model { Desk, Question, Rota }
 import ./org { Org }
-import ./page_helpers { center_on, open_on, signature }
+import ./page_helpers { center_on, open_on, signature, suggestion }
 import ./people { Dollars, Person }
 
 with test_tabs
@@ -74,6 +74,9 @@ test "the slip, the trail, the chart, the calendar and the table agree with a pl
   expect Set.of(tab.texts(css(".person.signer b"))) == Set.of(signers)
   expect tab.count(css(".day.stuck[aria-pressed=true]"))
     == (if is_closed { 0 } else { 1 - signers.size })
+
+  offered = model.suggestion(desks, question, rota)
+  expect suggestion(tab) == (offered.map(it => "P{it.1} could sign it for P{it.0}") else "")
 
   // The table ignores the project.
   tab.click("Everyone")

@@ -24,8 +24,15 @@ pub fn trail(tab: BrowserTab) -> Text {
   List.filled_by(names.size, at => "{names[at].cut(' ').0} ({marks[at]})").join(", ")
 }
 
-// All that the slip says below the request.
-pub fn slip(tab: BrowserTab) -> Text { tab.texts(css(".slip > :not(header)")).join(" | ") }
+// All that the slip says below the request, as far as any suggestion.
+pub fn slip(tab: BrowserTab) -> Text {
+  tab.texts(css(".slip > :not(header):not(.suggestion)")).join(" | ")
+}
+
+// This is blank if the slip doesn't end with one.
+pub fn suggestion(tab: BrowserTab) -> Text {
+  tab.texts(css(".slip > .suggestion:last-child p")).join("")
+}
 
 // The cells of someone's row in Everyone: that day, their limit, their signer and their stuck days.
 pub fn row_of(tab: BrowserTab, name: Str) -> List<Text> {
@@ -48,6 +55,13 @@ pub fn open_form(name: Str, button: Str) -> BrowserTab {
   center_on(tab, name)
   tab.click(button)
   tab
+}
+
+pub fn revise(tab: BrowserTab, name: Str, field: Str, typed: Str) {
+  center_on(tab, name)
+  tab.click("Edit")
+  tab.type(field, typed)
+  tab.click("Save")
 }
 
 pub fn type_days(tab: BrowserTab, first: Int, last: Int) {
