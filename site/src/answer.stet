@@ -6,6 +6,7 @@ import ./asking
 import ./attempts { Attempt, Request }
 import ./company
 import ./coverage { next_chance, signer_on }
+import ./entry_forms { HandoffForm }
 import ./people { Id }
 import ./person_picker { by_name }
 import ./steps { Step, why_waiting_fails }
@@ -14,7 +15,10 @@ import ./weekdays { weekday_of }
 import ./wording { dollars, short_date }
 
 pub view Slip() {
-  <section class="slip" aria-label="Who signs" aria-live="polite">
+  // The form keeps its own copy, so that it stays open if another tab changes the suggestion.
+  var opened: Suggestion? = none
+
+  <section class="slip" aria-label="Who signs" aria-live="polite" tabindex="-1">
     if asking.request is some(request) {
       <header>
         <p class="sum">{dollars(request.amount)}</p>
@@ -25,7 +29,7 @@ pub view Slip() {
         <Signature attempt={attempt}/>
       } else {
         <NoSignature request={request}/>
-        <SuggestedStandIn request={request}/>
+        <SuggestedStandIn request={request} on.open={@opened = value}/>
       }
     } else {
       <p class="muted">
@@ -33,6 +37,15 @@ pub view Slip() {
       </p>
     }
   </section>
+  if @opened is some(Suggestion { owner, handoff }) {
+    <HandoffForm
+      key={owner.id}
+      person={company.org.find(owner.id) else owner}
+      before={none}
+      offered={handoff}
+      on.close={@opened = none}
+    />
+  }
 }
 
 view Signature(attempt: Attempt) {
@@ -70,13 +83,13 @@ view NoSignature(request: Request) {
   }
 }
 
-view SuggestedStandIn(request: Request) {
+view SuggestedStandIn(request: Request, on.open: Suggestion) {
   live listed = by_name(company.org.people)
 
-  if suggest(company.org, request, @listed) is some(Suggestion { owner, handoff }) {
-    stand_in = company.org.person(handoff.stand_in)
+  if suggest(company.org, request, @listed) is some(found) {
     <div class="suggestion">
-      <p>"{stand_in.name} could sign it for {company.org.person(owner).name}"</p>
+      <p>"{company.org.person(found.handoff.stand_in).name} could sign it for {found.owner.name}"</p>
+      <button on.click={on.open(found)}>"Set up this handoff"</button>
     </div>
   }
 }

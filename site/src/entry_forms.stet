@@ -30,6 +30,7 @@ pub view AbsenceForm(person: Person, before: Absence?, on.close) {
 
   <ChangeDialog
     heading="Time away for {person.name}"
+    person={person}
     id={person.id}
     proposal={proposal()}
     on.close={on.close()}
@@ -54,12 +55,14 @@ pub view AbsenceForm(person: Person, before: Absence?, on.close) {
   </ChangeDialog>
 }
 
-pub view HandoffForm(person: Person, before: Handoff?, on.close) {
-  live suggested = before?.days else person.next_uncovered(asking.day, company.org.schedule)
+// A new handoff starts out as `offered`, if there is one.
+pub view HandoffForm(person: Person, before: Handoff?, offered: Handoff? = none, on.close) {
+  live start = before else offered
+  live suggested = @start?.days else person.next_uncovered(asking.day, company.org.schedule)
   var first = @suggested?.first
   var last = @suggested?.last
-  var stand_in = before?.stand_in
-  var typed_cap = (before?.cap).map(sum => "{sum}") else ""
+  var stand_in = @start?.stand_in
+  var typed_cap = (@start?.cap).map(sum => "{sum}") else ""
   live cap = limit_in(@typed_cap)
 
   fn proposal() -> Proposal {
@@ -74,6 +77,7 @@ pub view HandoffForm(person: Person, before: Handoff?, on.close) {
 
   <ChangeDialog
     heading="Handoff from {person.name}"
+    person={person}
     id={person.id}
     proposal={proposal()}
     on.close={on.close()}
@@ -126,6 +130,7 @@ pub view DottedLineForm(person: Person, before: DottedLine?, on.close) {
 
   <ChangeDialog
     heading="Dotted line for {person.name}"
+    person={person}
     id={person.id}
     proposal={proposal()}
     on.close={on.close()}

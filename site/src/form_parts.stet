@@ -1,7 +1,6 @@
 // What the editing dialogs have in common.
 import time { Date }
 import widgets/dialog { AlertDialog }
-import ./asking
 import ./company
 import ./org { Change }
 import ./people { Id, Limit, Person, Span }
@@ -13,9 +12,10 @@ import ./weekdays { Weekday }
 // What a form would do if it were saved now, or why it can't be.
 pub type Proposal = ready(List<Change>) | unready(Text)
 
-// A form that changes the record of the person in the center, or adds someone.
+// A form that's opened for `person`. It changes the record `id`, which is theirs or someone new's.
 pub view ChangeDialog(
   heading: Str,
+  person: Person,
   id: Id,
   proposal: Proposal,
   on.saved: Id,
@@ -23,11 +23,11 @@ pub view ChangeDialog(
   children: view(),
 ) {
   var complaint: Text? = none
-  var opened_for = asking.center.name
+  var opened_for = person.name
 
   fn save() {
     // Another tab may have opened a chart in which this record's id is someone else's.
-    if asking.center.name != @opened_for {
+    if company.org.find(person.id)?.name != @opened_for {
       @complaint = Problem.out_of_date.message
       return
     }

@@ -34,7 +34,9 @@ pub view PersonForm(existing: Person?, under: Id?, above: Id? = none, on.close) 
   }
 
   <ChangeDialog
+    key={asking.center.id}
     heading={existing.map(person => "Edit {person.name}") else "Add a person"}
+    person={asking.center}
     id={@id}
     proposal={proposal()}
     on.saved={asking.center_on(value)}

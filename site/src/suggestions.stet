@@ -5,7 +5,7 @@ import ./org { Org }
 import ./people { Handoff, Id, Person, Span }
 import ./routing { route }
 
-pub data Suggestion { owner: Id, handoff: Handoff }
+pub data Suggestion { owner: Person, handoff: Handoff }
 
 // `listed` is everyone in the chart, in the order that settles a tie.
 pub fn suggest(org: Org, request: Request, listed: [Person]) -> Suggestion? {
@@ -17,7 +17,7 @@ pub fn suggest(org: Org, request: Request, listed: [Person]) -> Suggestion? {
   owner = attempt.last().person
   stand_in = try best_stand_in(org, request, listed)
   days = days_to_cover(org, owner, request.day)
-  Suggestion { owner: owner.id, handoff: Handoff { stand_in, days } }
+  Suggestion { owner, handoff: Handoff { stand_in, days } }
 }
 
 // A handoff raises no limit, so it can't help at a desk whose limit is below the amount.

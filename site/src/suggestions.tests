@@ -9,12 +9,14 @@ fn deserted() -> Org {
   org
 }
 
-fn suggested(org: Org, requester: Id, amount: Amount) -> Suggestion? {
-  suggest(org, Request { requester, amount, day: march(3) }, org.people)
+// Whose handoff is suggested, and what it is.
+fn suggested(org: Org, requester: Id, amount: Amount) -> (Id, Handoff)? {
+  found = try suggest(org, Request { requester, amount, day: march(3) }, org.people)
+  (found.owner.id, found.handoff)
 }
 
-fn offer(stand_in: Id, owner: Id, first: Int = 1, last: Int = 5) -> Suggestion {
-  Suggestion { owner, handoff: hand_to(stand_in, first, last) }
+fn offer(stand_in: Id, owner: Id, first: Int = 1, last: Int = 5) -> (Id, Handoff) {
+  (owner, hand_to(stand_in, first, last))
 }
 
 test "the lowest limit that covers the amount is suggested, unless it's the requester's" {
@@ -50,8 +52,8 @@ test "nobody is given a second stand-in, and nor is the requester given one" {
 test "a tie goes to whoever is listed first" {
   org = Org.of(deserted().people + [Person { id: 7, name: "Eve", limit: 500 }])
   request = Request { requester: ann, amount: 100, day: march(3) }
-  expect suggest(org, request, org.people) == offer(bo, mia)
-  expect suggest(org, request, org.people.reversed()) == offer(7, mia)
+  expect suggest(org, request, org.people)?.handoff.stand_in == bo
+  expect suggest(org, request, org.people.reversed())?.handoff.stand_in == 7
 }
 
 test "the dates stop at other handoffs, and a day off isn't given a later absence's" {
@@ -72,12 +74,12 @@ test "the suggestion is the one that trying every handoff finds, and saving it g
   org = model.org_of(desks, rota: rota)
   for question in model.all_questions() {
     found = suggest(org, question.request(), org.people)
-    expect found.map(it => (it.owner, it.handoff.stand_in))
+    expect found.map(it => (it.owner.id, it.handoff.stand_in))
       == model.suggestion(desks, question, rota)
 
     Suggestion { owner, handoff } = found else continue
     var after = copy org
-    after.apply(owner, :handoff(none, handoff))
+    after.apply(owner.id, :handoff(none, handoff))
     expect route(after, question.request()).signer() == handoff.stand_in
   }
 }
