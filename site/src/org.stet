@@ -96,6 +96,22 @@ pub fn Org.is_below(self, id: Id, senior: Id) -> Bool {
   @has(id) and @managers_of(id).has(senior)
 }
 
+// In a large chart, this is far quicker than asking `is_below` about each person.
+pub fn Org.all_below(self, senior: Id) -> Set<Id> {
+  managers = Map.of(@people, person => (person.id, person.manager))
+  var below = Set<Id>()
+  for person in @people {
+    var next = person.manager
+    while next is some(manager) and manager != senior {
+      next = managers.get(manager) else panic("an organization names only its own people")
+    }
+
+    if next is not none { below.add(person.id) }
+  }
+
+  below
+}
+
 pub fn Org.never_closed(self) -> Org { Org { people: @people } }
 
 pub fn Org.unused_id(self) -> Id {

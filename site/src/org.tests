@@ -1,4 +1,5 @@
 import ./helpers { ann, away, bo, cleo, dev, hand_to, holiday, lee, mia, small_org }
+import ./model { Desk }
 
 fn under(manager: Id?, name: Str = "New") -> Details {
   Details { name, title: "", manager, limit: 0 }
@@ -135,4 +136,14 @@ test "a change to a person keeps the schedule" {
   org.reschedule(:holiday(none, holiday(3, 5)))
   org.apply(mia, :remove(org.person(mia)))
   expect org.schedule.holidays == [holiday(3, 5)]
+}
+
+test "everyone below a person is found, even if they're listed before their managers" (
+  desks: [Desk; 5],
+) {
+  org = Org.of(model.org_of(desks).people.reversed())
+  for senior in 0..5 {
+    expect org.all_below(senior).keys().sorted()
+      == [0, 1, 2, 3, 4].filter(seat => model.is_under(desks, seat, senior))
+  }
 }

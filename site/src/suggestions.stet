@@ -27,10 +27,9 @@ fn lacks_only_a_stand_in(request: Request, attempt: Attempt) -> Bool {
 
 fn best_stand_in(org: Org, request: Request, listed: [Person]) -> Id? {
   Request { requester, amount, day, .. } = request
-  able = listed.filter(it => it.id != requester and amount <= it.limit and not it.is_away(day))
-
-  // The sort is stable, so a tie keeps its order.
-  able.sorted_by(it => it.limit).first_where(it => not org.is_below(it.id, requester))?.id
+  reports = org.all_below(requester)
+  allowed = listed.filter(it => it.id != requester and not reports.has(it.id))
+  allowed.filter(it => amount <= it.limit and not it.is_away(day)).min_by(it => it.limit)?.id
 }
 
 fn days_to_cover(org: Org, owner: Person, day: Date) -> Span {
