@@ -88,7 +88,9 @@ view SuggestedStandIn(request: Request, on.open: Suggestion) {
 
   if suggest(company.org, request, @listed) is some(found) {
     <div class="suggestion">
-      <p>"{company.org.person(found.handoff.stand_in).name} could sign it for {found.owner.name}"</p>
+      <p>
+        "{company.org.person(found.handoff.stand_in).name} could sign it for {found.owner.name}"
+      </p>
       <button on.click={on.open(found)}>"Set up this handoff"</button>
     </div>
   }

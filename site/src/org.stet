@@ -98,11 +98,25 @@ pub fn Org.is_below(self, id: Id, senior: Id) -> Bool {
 
 // In a large chart, this is far quicker than asking `is_below` about each person.
 pub fn Org.all_below(self, senior: Id) -> Set<Id> {
+  claim every id: Id { result.has(id) == @is_below(id, senior) }
+
   managers = Map.of(@people, person => (person.id, person.manager))
   var below = Set<Id>()
-  for person in @people {
+  for at, person in @people {
+    invariant every id: Id {
+      below.has(id) == (@is_below(id, senior) and any done in @people[..at] { done.id == id })
+    }
+
+    proof one_step_up(self, person.id, senior)
     var next = person.manager
     while next is some(manager) and manager != senior {
+      invariant match next {
+        some(id) =>
+          @has(id) and @is_below(person.id, senior) == (id == senior or @is_below(id, senior))
+        none => not @is_below(person.id, senior)
+      }
+
+      proof one_step_up(self, manager, senior)
       next = managers.get(manager) else panic("an organization names only its own people")
     }
 
@@ -337,4 +351,29 @@ proof fn has_one_outcome(before: [Person], id: Id, change: Change, one: [Person]
 
   prove one.size == other.size
   prove every at in 0..one.size { one[at] == other[at] } by { cases change }
+}
+
+proof fn one_step_up(org: Org, id: Id, senior: Id) {
+  require org.has(id)
+
+  claim org.is_below(id, senior)
+    == (org.person(id).manager is some(manager)
+      and (manager == senior or org.is_below(manager, senior)))
+
+  if org.person(id).manager is some(manager) {
+    (long, short) = (org.managers_of(id), org.managers_of(manager))
+    prove every at in 0..=max(long.size, short.size) { long.get(at + 1) == short.get(at) } by {
+      same_climb(org, id, manager, at)
+    }
+
+    prove long[1..] == short
+  }
+}
+
+proof fn same_climb(org: Org, id: Id, manager: Id, at: Int) {
+  require org.has(id) and org.person(id).manager == manager and at >= 0
+
+  claim org.managers_of(id).get(at + 1) == org.managers_of(manager).get(at)
+
+  if at > 0 { same_climb(org, id, manager, at - 1) }
 }

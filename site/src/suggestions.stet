@@ -11,6 +11,32 @@ pub data Suggestion { owner: Person, handoff: Handoff }
 pub fn suggest(org: Org, request: Request, listed: [Person]) -> Suggestion? {
   require org.has(request.requester)
 
+  spec found = route(org, request)
+
+  // A signed or closed request has none. Any other has one if there's a desk to cover, and someone
+  // to cover it.
+  claim (result is not none)
+    == (found.signer() is none
+      and (any attempt in found.attempts { is_gap(request, attempt) })
+      and any person in listed { may_stand_in(org, request, person) })
+  claim if org.schedule.is_closed(request.day) { result is none }
+
+  // It's for the first such desk in the trail.
+  claim if result is some(Suggestion { owner, .. }) {
+    any at, attempt in found.attempts {
+      is_gap(request, attempt)
+        and attempt.last().person == owner
+        and every earlier in found.attempts[..at] { not is_gap(request, earlier) }
+    }
+  }
+
+  claim if result is some(Suggestion { owner, handoff }) {
+    is_best(org, request, listed, handoff.stand_in)
+      and handoff.cap is none
+      and handoff.days.has(request.day)
+      and every other in owner.handoffs { not handoff.days.overlaps(other.days) }
+  }
+
   trail = route(org, request)
   if trail.signer() is not none { return none }
   attempt = try trail.attempts.first_where(it => lacks_only_a_stand_in(request, it))
@@ -26,15 +52,58 @@ fn lacks_only_a_stand_in(request: Request, attempt: Attempt) -> Bool {
 }
 
 fn best_stand_in(org: Org, request: Request, listed: [Person]) -> Id? {
+  claim match result {
+    some(id) => is_best(org, request, listed, id)
+    none => every person in listed { not may_stand_in(org, request, person) }
+  }
+
   Request { requester, amount, day, .. } = request
   reports = org.all_below(requester)
-  allowed = listed.filter(it => it.id != requester and not reports.has(it.id))
-  allowed.filter(it => amount <= it.limit and not it.is_away(day)).min_by(it => it.limit)?.id
+  var best: Int? = none
+  for at, person in listed {
+    invariant match best {
+      some(place) => is_best_at(org, request, listed[..at], place)
+      none => every other in listed[..at] { not may_stand_in(org, request, other) }
+    }
+
+    if person.id == requester or reports.has(person.id) { continue }
+    if person.limit < amount or person.is_away(day) { continue }
+    if best is some(place) and listed[place].limit <= person.limit { continue }
+    best = at
+  }
+
+  listed[try best].id
 }
 
 fn days_to_cover(org: Org, owner: Person, day: Date) -> Span {
   match owner.next_uncovered(day, org.schedule) {
     some(run) if run.has(day) => run
     else => Span { first: day, last: day }
+  }
+}
+
+// The rest of this file is only used in proofs.
+spec fn is_gap(request: Request, attempt: Attempt) -> Bool {
+  attempt.ending == :uncovered and every stop in attempt.stops { request.amount <= stop.limit }
+}
+
+spec fn may_stand_in(org: Org, request: Request, person: Person) -> Bool {
+  not person.is_away(request.day)
+    and request.amount <= person.limit
+    and person.id != request.requester
+    and not org.is_below(person.id, request.requester)
+}
+
+spec fn is_best(org: Org, request: Request, listed: [Person], id: Id) -> Bool {
+  any at, person in listed { person.id == id and is_best_at(org, request, listed, at) }
+}
+
+// Nobody else who would do has a lower limit, or has the same one and is listed earlier.
+spec fn is_best_at(org: Org, request: Request, listed: [Person], at: Int) -> Bool {
+  best = listed.get(at) else return false
+  may_stand_in(org, request, best) and every place, other in listed {
+    if may_stand_in(org, request, other) {
+      best.limit < other.limit or (best.limit == other.limit and at <= place)
+    }
   }
 }
