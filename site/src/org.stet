@@ -269,7 +269,7 @@ fn exchange<T: Equal + Copy + Owned>(edit items: List<T>, before: T?, after: T?)
 }
 
 // The rest of this file says what each change should do. It's only used in proofs.
-spec fn is_carried_out(before: [Person], id: Id, change: Change, after: [Person]) -> Bool {
+pub spec fn is_carried_out(before: [Person], id: Id, change: Change, after: [Person]) -> Bool {
   match change {
     :hire(Details { name, title, manager, limit, days_off }) =>
       after == before + [Person { id, name, title, manager, limit, days_off }]

@@ -1,13 +1,17 @@
 // The handoff that would get a stuck request signed.
 import time { Date }
-import ./attempts { Attempt, Request }
-import ./org { Org }
+import ./attempts { Attempt, Request, Stop, is_chain, is_faithful, is_handed_on }
+import ./org { Org, is_carried_out }
 import ./people { Handoff, Id, Person, Span }
-import ./routing { route }
+import ./problems { above, is_sound, is_sound_record, names_only }
+import ./routing { approvers, project_lead, route }
+
+part proofs/suggestions
 
 pub data Suggestion { owner: Person, handoff: Handoff }
 
-// `listed` is everyone in the chart, in the order that settles a tie.
+// `listed` is everyone in the chart, in the order that settles a tie. That the result can be saved,
+// and gets the request signed, is the claim of `saving_gets_it_signed`.
 pub fn suggest(org: Org, request: Request, listed: [Person]) -> Suggestion? {
   require org.has(request.requester)
 
