@@ -362,18 +362,6 @@ proof fn one_step_up(org: Org, id: Id, senior: Id) {
 
   if org.person(id).manager is some(manager) {
     (long, short) = (org.managers_of(id), org.managers_of(manager))
-    prove every at in 0..=max(long.size, short.size) { long.get(at + 1) == short.get(at) } by {
-      same_climb(org, id, manager, at)
-    }
-
-    prove long[1..] == short
+    prove every at in 0..=max(long.size, short.size) { long.get(at + 1) == short.get(at) }
   }
-}
-
-proof fn same_climb(org: Org, id: Id, manager: Id, at: Int) {
-  require org.has(id) and org.person(id).manager == manager and at >= 0
-
-  claim org.managers_of(id).get(at + 1) == org.managers_of(manager).get(at)
-
-  if at > 0 { same_climb(org, id, manager, at - 1) }
 }

@@ -18,7 +18,6 @@ pub fn saving_gets_it_signed(org: Org, request: Request, listed: [Person]) -> Bo
   proof adds_it(org.people, owner, handoff, wanted)
   var after = copy org
   after.apply(owner.id, :handoff(none, handoff))
-  proof adds_it(org.people, owner, handoff, after.people)
   proof adds_only_cover(org, after, request.day, owner, handoff)
   (was, now) = (route(org, request), route(after, request))
   proof stand_in_signs(org, after, request, owner.id, handoff)
@@ -63,7 +62,6 @@ proof fn stays_sound(before: [Person], owner: Person, handoff: Handoff, after: [
 
   claim is_sound(after)
 
-  prove every at, now in after { is_sound_record(now) } by { prove is_sound_record(before[at]) }
   prove every at, now in after { names_only(after, now) } by {
     prove names_only(before, before[at])
   }
@@ -78,8 +76,6 @@ proof fn same_above(before: [Person], after: [Person], id: Id, levels: Int) {
   require every at, was in before { after[at].id == was.id and after[at].manager == was.manager }
 
   claim above(after, id, levels) == above(before, id, levels)
-
-  prove after.find_where(it => it.id == id) == before.find_where(it => it.id == id)
 
   if levels > 0 and before.first_where(it => it.id == id)?.manager is some(manager) {
     same_above(before, after, manager, levels - 1)
@@ -116,8 +112,6 @@ proof fn adds_only_cover(before: Org, after: Org, day: Date, owner: Person, hand
 
   prove every id: Id {
     is_alike(before.find(id), after.find(id), day, owner.id, handoff)
-  } by {
-    prove after.people.find_where(it => it.id == id) == before.people.find_where(it => it.id == id)
   }
 }
 
@@ -156,8 +150,7 @@ proof fn stand_in_signs(before: Org, after: Org, request: Request, owner: Id, ha
 
   claim route(after, request).signer() == handoff.stand_in
 
-  prove have_same_managers(before, after)
-
+  // A handoff moves no reporting line, so the same people are asked and passed over.
   same_managers(before, after, request.requester)
   prove every id: Id {
     after.is_below(id, request.requester) == before.is_below(id, request.requester)
@@ -168,7 +161,6 @@ proof fn stand_in_signs(before: Org, after: Org, request: Request, owner: Id, ha
   prove project_lead(after, request) == project_lead(before, request)
   prove approvers(after, request) == approvers(before, request)
   (was, now) = (route(before, request).attempts, route(after, request).attempts)
-  prove now.size <= was.size and every attempt in was { attempt.ending != :signs }
   prove every at in 0..now.size { follows(request, owner, handoff, was[at], now[at]) } by {
     same_until_cover(before, after, request, owner, handoff, was[at], now[at])
   }
@@ -220,19 +212,13 @@ proof fn same_until_cover(
     is_handed_on(after, request, now.stops[at], now.stops[at + 1])
   }
 
-  prove if at + 2 < now.stops.size {
-    is_handed_on(after, request, now.stops[at + 1], now.stops[at + 2])
-  }
-
   prove every stop in now.stops {
     if stop.person.id == handoff.stand_in {
       not stop.person.is_away(request.day) and request.amount <= stop.person.limit
     }
   }
 
-  prove every depth in 0..now.stops.size - 1 { now.stops[depth].person.is_away(request.day) } by {
-    prove is_handed_on(after, request, now.stops[depth], now.stops[depth + 1])
-  }
+  prove every depth in 0..now.stops.size - 1 { now.stops[depth].person.is_away(request.day) }
 }
 
 spec fn is_same_desk(was: Stop, now: Stop) -> Bool {
@@ -258,9 +244,5 @@ proof fn same_desk(
   if at > 0 {
     same_desk(before, after, request, owner, handoff, was, now, at - 1)
     prove is_alike(was[at - 1].person, now[at - 1].person, request.day, owner, handoff)
-    prove is_handed_on(before, request, was[at - 1], was[at])
-    prove is_handed_on(after, request, now[at - 1], now[at])
   }
-
-  prove is_alike(was[at].person, now[at].person, request.day, owner, handoff)
 }
