@@ -4,7 +4,8 @@ The manager is away, her deputy is too, and a purchase is waiting. This page fol
 organization's managers, dotted lines and stand-ins to find who can approve a request on a given day.
 
 - **Ask.** Say who's asking, for how much, and when. The slip names the signer, and the trail
-  explains each desk on the way. The sample company has six cases to try.
+  explains each desk on the way. A stuck slip suggests a handoff that would get it signed. The sample
+  company has six cases to try.
 - **Look ahead.** The calendar strip names the signer on each day of four weeks, and marks the days
   that have none. The Everyone tab counts those days for each person. "Working days" sets the
   company's week and its holidays, and the strip grays the days when it's closed.
@@ -132,6 +133,17 @@ what a view passes to those functions, or what it draws.
 - The check behind the handoff form's "wouldn't be used" says so just when each of the handoff's
   days is closed or finds its owner in.
 
+**Proved of a suggested stand-in,** in `suggestions.stet` and its proofs, given a list of everyone.
+
+- Adding the suggested handoff to the chart that it was suggested for is never refused, and the same
+  request is then signed by the person who was suggested.
+- It's for the first person in the trail who's away with no stand-in, and has enough to hand on.
+  The stand-in is in that day, and is neither the requester nor below them. They have the lowest such
+  limit that covers the amount, and a tie goes to the first in the list.
+- A stuck request has a suggestion whenever there are two such people. A signed or closed one has none.
+- The handoff has no cap, and includes the request's day. That its dates are otherwise the form's
+  usual ones, and that the list is in the form's order, are only tested.
+
 **Proved of charts and edits,** in `problems.stet`, `org.stet` and `people.stet`.
 
 - Every chart is sound. It has at least one person, each with a name and an id of their own.
@@ -154,9 +166,10 @@ what a view passes to those functions, or what it draws.
 
 **Only tested.**
 
-- That the page asks about what was typed, and shows what was found. The slip, the trail, the chart,
-  the calendar and the table are compared with a plain model, on generated charts of five people,
-  with generated weeks, holidays and days off.
+- That the page asks about what was typed, and shows what was found. The slip and its suggestion,
+  the trail, the chart, the calendar and the table are compared with a plain model, on generated
+  charts of five people, with generated weeks, holidays and days off.
+- That "Set up this handoff" fills the form with the suggestion, and changes nothing until Save.
 - That a chart with seven working days, no holidays and no days off gets the answers that it did
   before there were any, and that the old sample opens so from a file or from the browser.
 - That a request which reaches none of its requester's reports has the trail that it would have if
@@ -177,6 +190,7 @@ what a view passes to those functions, or what it draws.
 | weekdays, schedule | When the company works |
 | turns | The few days that stand for all later ones |
 | attempts, routing, coverage | Who signs, on one day and on many |
+| suggestions | The handoff that would get a stuck request signed |
 | proofs/ | The lemmas behind the claims about who signs, and when |
 | steps, wording, layout, drawing | The trail's words and the chart's geometry |
 | sums | Reading a sum that's typed |
