@@ -100,12 +100,14 @@ Some smaller rules:
 
 ## The rules, and how they're checked
 
-The proofs are about functions on plain values, and assume that memory doesn't run out. None says
-what a view passes to those functions, or what it draws.
+The proofs assume that memory doesn't run out, and none of them covers the screen. It's only tested
+that the page reads what's typed, and shows what's found.
 
 **Proved of the search,** for every chart and every request by someone in it. The claims are on
 `route`, which the page calls, and its helpers.
 
+- The approvers are the lead of the project that's charged, if any, and then the requester's
+  managers from the nearest up. None is asked twice in their own right.
 - Nobody approves their own request, even as a stand-in.
 - No request is signed by anyone who reports to its requester, at any depth, or on such a person's
   behalf. Their desk ends that line, and nobody else is passed over as a report.
@@ -115,8 +117,6 @@ what a view passes to those functions, or what it draws.
 - If stand-ins point at each other, the next approver is asked.
 - Nobody is asked, and so nobody signs, on a holiday or on a weekday that isn't worked.
 - Nobody signs during an absence, or on their own day off.
-- The approvers are just the project's lead, and then the requester's managers from the nearest up.
-  None is asked twice in their own right.
 - The first person reached who can sign is the answer. On a working day, it's "nobody" only if no
   approver can sign, and nor can any stand-in that these rules lead to.
 - The search always ends, and never panics.
@@ -130,19 +130,21 @@ what a view passes to those functions, or what it draws.
   the days into bars and gaps, are only tested.
 - The day that a closed or stuck request is offered is the earliest later one that has a signer. If
   none is offered, no later day has one.
-- The check behind the handoff form's "wouldn't be used" says so just when each of the handoff's
-  days is closed or finds its owner in.
+- The handoff form's check finds that a handoff "wouldn't be used" just when its owner isn't away on
+  any working day within its dates.
 
-**Proved of a suggested stand-in,** in `suggestions.stet` and its proofs, given a list of everyone.
+**Proved of a suggested stand-in,** in `suggestions.stet` and its proofs. It's only tested that the
+page gives it everyone in the chart to choose from, in the order of the handoff form's list.
 
-- Adding the suggested handoff to the chart that it was suggested for is never refused, and the same
-  request is then signed by the person who was suggested.
-- It's for the first person in the trail who's away with no stand-in, and has enough to hand on.
-  The stand-in is in that day, and is neither the requester nor below them. They have the lowest such
-  limit that covers the amount, and a tie goes to the first in the list.
-- A stuck request has a suggestion whenever there are two such people. A signed or closed one has none.
-- The handoff has no cap, and includes the request's day. That its dates are otherwise the form's
-  usual ones, and that the list is in the form's order, are only tested.
+- If the handoff is saved as it was suggested, and the chart hasn't changed, it's accepted and the
+  suggested person signs that request. Its other days may still be stuck.
+- The requester and their reports are never suggested, or given a stand-in.
+- Among everyone else, the handoff is from the first person in the trail who's away with no stand-in,
+  and whose limit in the trail covers the amount. It's to the person who's in that day and has the
+  lowest limit that covers the amount. A tie goes to the first in the list.
+- A stuck request has a suggestion whenever both of those people exist. A signed or closed one has
+  none.
+- The handoff has no cap, and includes the request's day. Which other days it has is only tested.
 
 **Proved of charts and edits,** in `problems.stet`, `org.stet` and `people.stet`.
 
@@ -157,12 +159,12 @@ what a view passes to those functions, or what it draws.
   rest of the chart alone. When someone leaves, their reports move to their manager, and the
   handoffs and dotted lines to them end.
 - A change is refused just when it would make the chart unsound, or what it edits has changed or
-  gone. For a removal, that's the leaver's own record, and not who reports or hands off to them.
-  The chart then stays as it was. That a form with two changes makes both or neither is only tested.
-- Any dates that are suggested for a new handoff are within one absence, share no day with another
-  handoff, have a working day, and end on or after the request's date. That they're the earliest
-  such run, are all of it, and are given whenever there is one, is only tested, against a walk
-  through the days.
+  gone. The chart then stays as it was. A removal looks only at the leaver's own record, and not at
+  who reports or hands off to them. It's only tested that a form is also refused once its person has
+  been renamed, and that a form with two changes makes both or neither.
+- Any dates that "Add a handoff" fills in are within one absence, share no day with another of that
+  person's handoffs, have a working day, and end on or after the request's date. It's only tested
+  that they're the whole of the earliest such run, and are filled in whenever there is one.
 
 **Only tested.**
 
@@ -180,7 +182,8 @@ what a view passes to those functions, or what it draws.
 - That someone new never gets the id of someone who has gone. Ids are random, so this is only very
   likely.
 - The trail's words, the "Who's away" lanes, the chart's layout and lines, what's in sight, undo,
-  saving, files, and edits from two tabs. So is that nothing outside the search panics.
+  saving, files, and edits from two tabs.
+- That nothing outside the search panics or hangs.
 
 ## The code
 
