@@ -70,3 +70,68 @@ Each of these was seen, and README.md allows it or names it as a limit.
 - Files that were cut short, empty, opened twice, or had a byte order mark, a repeated field or a
   huge id. Replacing a chart, and getting it back by Undo and from a download.
 - Double clicks, renaming the project that's being charged, two tabs, and full storage.
+
+## 2027-01-08, second review, of 5a0fe21
+
+The code is the same as above, so those three bugs are still open. This review looked at long runs
+of edits, the cards and the table, the keyboard, damaged storage and other screens. It drove the
+built page in Chromium, with today as Monday, March 1, 2027. No signer was wrong. There are two more
+bugs.
+
+### Bugs, worst first
+
+**1. If a second chart becomes unreadable, one edit makes its download give the first one instead.**
+
+- Input: add a report, Ola, to the sample. Cut the last `}` off the `organization` entry in the
+  browser's local storage, and reload. Add a report, Bea. Cut the last `}` off again, and reload.
+  Add a report, Cy. Choose ⋯, "Download the unreadable chart".
+- Right answer: the chart with Bea, or a choice of both. It's the one that the page has just said
+  "You can download yours" of, and README.md says that a saved chart that can't be read can be
+  downloaded. After the first damage, the download does outlast an edit.
+- What it did: it gave the older chart, with Ola and no Bea, and no warning. A reload doesn't help.
+  Until Cy was added, the same item gave Bea's chart. That's still in local storage, but nothing on
+  the page reaches it.
+
+**2. On a phone that's held sideways, the chart opens without the signer's card, even in the sample.**
+
+- Input: at 844 × 390, in the sample, choose Jonas Berg as who's asking, for $2,400 on Mar 1. Scroll
+  to the chart's heading.
+- Right answer: the card of Sam, who signs, is in sight, as it is at 390 × 844. README.md says that
+  "on a phone, the chart opens with the signer's card in sight".
+- What it did: it shows Helena, Marcus, Priya and their stand-ins, none of whom is in the trail.
+  Sam's card is just below the screen, and scrolling finds it. It's the same at 740 × 360. Each
+  further level of managers puts the card about 85 pixels lower.
+
+### For the owner to decide
+
+- **A large unreadable chart stops all saving.** With 3 MB of unreadable text as the saved chart, an
+  edit or "Start your own chart" warns that it isn't saved, and "Bring back the sample" leaves the
+  text there. Nothing on the page discards it. Should there be a way, once it's been downloaded?
+- **A project's card can say "Signs" for a request that isn't charged to it.** Give Sam a dotted line
+  for Atlas, led by Marcus. For his own team's $2,400 on Mar 8, both of Marcus's cards, "Manager" and
+  "Leads Atlas", are marked as step 3 and "Signs". The trail is right.
+- **A whole name that's typed in "Who's asking" is dropped** by Tab, or by a click on Amount. Only
+  Enter or picking it from the list takes it. The field and the slip go on naming the last requester.
+- **Removing the requester makes it someone else's request.** Ask as Priya and remove her. The slip
+  turns to "Stuck", for Helena, who's first in the chart. It names her, but doesn't say why.
+- **The page won't read its own sums in British or Canadian English.** It writes "US$2,400.50"
+  there, and refuses that as an amount. README.md promises only a leading "$".
+
+### What else was tried, and held
+
+- About 570 random steps through the page's own controls, against a model written for this review:
+  every form, deletions, removals, refused edits, Undo, Redo and reloads. After each, the saved chart,
+  the people marked on the cards and the "Who's away" names agreed. So did Everyone's signers and
+  stuck days, which were checked at every third step.
+- Dates typed key by key, with a five-digit year or a part erased. Enter held down on Delete and on
+  "Set up this handoff". A double click on Delete removes one entry.
+- A form's chosen stand-in while another tab adds or removes people. The project that's charged while
+  its line is edited, deleted and brought back.
+- Eighteen odd files, with fractions of a cent, backward or impossible dates, repeated weekdays, and
+  markup or control characters in a name. Each was refused with a reason, or came back the same from
+  a reload and a download.
+- Storage that's blocked altogether, the Back button, sorting Everyone, and ten browser languages.
+- Upright phones, on 50 charts with up to 8 levels, 5 stand-ins in a chain and 30 reports. The
+  signer's card was always in sight.
+- The Chart tab with 10,000 people. Opening the file or a person's form, saving, Undo and each key
+  took under 2 s.
