@@ -1,6 +1,8 @@
 // A name that's typed as the requester is either taken, or the page says that it wasn't.
 import test_tabs { BrowserTab, css, open_tab }
-import ./page_helpers { add_report, ask_as, signature }
+import ./org { Org }
+import ./page_helpers { add_report, ask_as, open_on, signature }
+import ./people { Person }
 
 with test_tabs
 
@@ -53,4 +55,72 @@ test "a whole name is taken though others contain it, but not if it's shared" {
   tab_out_of(tab, "Jonas Berg")
   expect slip_is_for(tab) == "for Sam"
   expect message(tab) == "“Jonas Berg” wasn’t taken. Sam is still asking."
+}
+
+// Most of these are part of another, of a title, or the same but for case, accents and spaces.
+table Spelling | written: Str | plain: Str {
+  al           | "Al"         | "al"
+  alice        | "Alice"      | "alice"
+  li           | "Li"         | "li"
+  accented     | "LÍ"         | "li"
+  ian          | "Ian Li"     | "ian li"
+  padded       | " ian li "   | "ian li"
+  pilot        | "Pilot"      | "pilot"
+  zoe          | "Zoë"        | "zoe"
+}
+
+data Colleague { name: Spelling, is_pilot: Bool }
+
+// The ticket's rule, in which a colleague's id is their place in the list.
+fn plainly_meant(colleagues: [Colleague], typed: Spelling) -> Int? {
+  ids = List.filled_by(colleagues.size, id => id)
+  if ids.filter(id => colleagues[id].name.plain == typed.plain) is [named] { return named }
+  listed = ids.filter(id => {
+    colleagues[id].name.plain.contains(typed.plain) or (colleagues[id].is_pilot and typed == :pilot)
+  })
+
+  if listed.size == 1 { listed[0] } else { none }
+}
+
+fn staff_of(colleagues: [Colleague]) -> List<Person> {
+  List.filled_by(colleagues.size, id => Person {
+    id,
+    name: colleagues[id].name.written,
+    title: if colleagues[id].is_pilot { "Pilot" } else { "Cook" },
+    limit: 0,
+  })
+}
+
+type Exit = tab | shift_tab | another_field | a_button | escape_then_tab
+
+fn leave(tab: BrowserTab, exit: Exit) {
+  match exit {
+    :tab => tab.press("tab")
+    :shift_tab => tab.press("shift+tab")
+    :another_field => tab.click("Amount")
+    :a_button => tab.click("Today")
+    :escape_then_tab => {
+      tab.press("escape")
+      tab.press("tab")
+    }
+  }
+}
+
+test "whatever is typed, and however the field is left, the name is taken or the page says so" {
+  set_time_limit(120s)
+  names: List<Spelling> = each([:al, :alice, :li, :ian], [:alice, :li, :accented, :padded, :zoe])
+  colleagues = names.map(name => Colleague { name, is_pilot: name == :alice })
+  exit = each(Exit.all)
+  tab = open_on(Org.of(staff_of(colleagues)), 1)
+  var asker = 1
+  for typed in Spelling.all {
+    tab.type("Who’s asking", typed.written)
+    leave(tab, exit)
+    meant = plainly_meant(colleagues, typed)
+    asker = meant else asker
+    name = names[asker].written.trim()
+    expect tab.stored(:local, "requester") == "{asker}" and slip_is_for(tab) == "for {name}"
+    refusal = "“{typed.written.trim()}” wasn’t taken. {name} is still asking."
+    expect message(tab) == (if meant is none { refusal } else { "" })
+  }
 }
