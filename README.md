@@ -58,6 +58,10 @@ These add to the brief in SPEC.md.
 - **Two people may share a name.** While the name in a person's form is someone else's too, ignoring
   case, accents and outer spaces, the form says so, with each namesake's title and manager. Save
   still works.
+- **A name that's typed as the requester is taken, or the page says that it wasn't.** Leaving "Who's
+  asking" takes a person if the text is their whole name and nobody else's, ignoring case, accents
+  and outer spaces, or if the list shows them alone. Any other text gets a message that says who's
+  still asking, until the field is next left or someone is chosen. A blank changes nothing.
 
 Some smaller rules:
 
@@ -176,6 +180,7 @@ page gives it everyone in the chart to choose from, in the order of the handoff 
   before there were any, and that the old sample opens so from a file or from the browser.
 - That a request which reaches none of its requester's reports has the trail that it would have if
   they had none.
+- That a typed requester is taken or pointed out, on generated names and ways of leaving the field.
 - The note about a shared name, and the reading of sums.
 - That each form proposes the right change. Each field is edited alone, and the whole chart is read
   back.
@@ -207,4 +212,6 @@ data_table, zoomable and undo. It leaves out these parts:
 - tree_view, since an outline gives each person one parent, and can't show stand-ins or dotted lines.
 - panes, since the page scrolls as one document, and becomes one column on a phone.
 - shortcuts, since its few commands are all buttons.
+- toasts for a name that wasn't taken, since a phone's keyboard would cover one, and it could go on
+  naming someone who's no longer asking.
 - combobox inside the dialogs, where a plain select can't be left with half a name in it.

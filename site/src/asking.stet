@@ -1,10 +1,11 @@
 // The request that's being asked about, the fields that it's typed into, and whom the chart is
 // centered on.
 import time { Date }
+import unicode
 import ./attempts { Amount, Request }
 import ./company
 import ./people { Id }
-import ./person_picker { PersonPicker }
+import ./person_picker { PersonPicker, meant_by }
 import ./routing { Trail, route }
 import ./sample { Story }
 import ./steps { Step, steps_of }
@@ -17,6 +18,9 @@ var chosen_center = @chosen_requester
 var chosen_project: Text? = none
 var typed_amount = "{sample.amount}"
 var typed_day: Date? = company.today
+
+// What was left in "Who’s asking" without naming one person.
+var untaken: Text? = none
 
 // An edit to the chart can take away the chosen person or project.
 pub live requester = company.org.find(@chosen_requester) else company.org.people[0]
@@ -44,9 +48,17 @@ pub fn ask_as(id: Id) {
   if id != @requester.id { @chosen_project = none }
   @chosen_requester = id
   @chosen_center = id
+  @untaken = none
 
   // If this can't be saved, the person just has to pick their name again next time.
   _ = Storage.set(:local, requester_key, "{id}")
+}
+
+fn take_name(typed: Str) {
+  @untaken = none
+  name = unicode.trim(typed)
+  if name.is_empty() { return }
+  if meant_by(company.org.people, typed) is some(id) { ask_as(id) } else { @untaken = name }
 }
 
 pub fn pick_day(date: Date) { @typed_day = date }
@@ -65,7 +77,12 @@ pub view RequestForm() {
     <div class="fields">
       <label>
         "Who’s asking"
-        <PersonPicker label="Who’s asking" chosen={@requester.name} on.pick={ask_as(value)}/>
+        <PersonPicker
+          label="Who’s asking"
+          chosen={@requester.name}
+          on.pick={ask_as(value)}
+          on.leave={take_name(value)}
+        />
       </label>
       <label>
         "Amount"
@@ -82,6 +99,9 @@ pub view RequestForm() {
         </select>
       </label>
     </div>
+    <p class="untaken" role="status">
+      if @untaken is some(text) { "“{text}” wasn’t taken. {@requester.name} is still asking." }
+    </p>
     if company.is_sample { <Stories/> }
   </section>
 }

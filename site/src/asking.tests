@@ -41,9 +41,9 @@ test "one requester after another can be picked with the mouse" {
   }
 }
 
-test "a name that's left half typed changes nothing" {
+test "half a name that could be several people's leaves the requester alone" {
   tab = open_tab("/")
-  tab.type("Who’s asking", "Gra")
+  tab.type("Who’s asking", "Ra")
   tab.focus("Amount")
   expect tab.value("Who’s asking") == "Sam Okafor" and tab.is_visible("for Sam Okafor")
 }

@@ -1,10 +1,10 @@
-import text_search
 import unicode
 import ./asking
 import ./company
 import ./form_parts { ChangeDialog, PersonSelect, Proposal, SumField, WeekdayBoxes, limit_in }
 import ./org { Details }
 import ./people { Id, Person }
+import ./person_picker { plain_spelling }
 import ./weekdays { Weekday }
 
 // Edits `existing`, or else adds someone. The form starts out with them reporting to `under`.
@@ -69,8 +69,6 @@ view Namesakes(name: Str, id: Id) {
     <p class="alert warning namesake" role="status">{already_here(other)}</p>
   }
 }
-
-fn plain_spelling(name: Str) -> Text { text_search.fold(unicode.name_key(name)) }
 
 fn already_here(person: Person) -> Text {
   var parts: List<Text> = [person.name]

@@ -1,6 +1,7 @@
 import avatar { Avatar }
 import locale
 import text_search
+import unicode
 import widgets/combobox
 import ./company
 import ./people { Id, Person }
@@ -11,6 +12,9 @@ pub fn by_name(take people: List<Person>) -> List<Person> {
   locale.sort_by(edit people, person => person.name)
   people
 }
+
+// A name without its case, accents and outer spaces.
+pub fn plain_spelling(name: Str) -> Text { text_search.fold(unicode.name_key(name)) }
 
 fn matching(everyone: [Person], typed: Str) -> List<Person> {
   query = typed.trim()
@@ -24,8 +28,16 @@ fn matching(everyone: [Person], typed: Str) -> List<Person> {
   found
 }
 
+// The only person whose whole name this is, or else the only one whom the list shows for it.
+pub fn meant_by(everyone: [Person], typed: Str) -> Id? {
+  spelling = plain_spelling(typed)
+  if everyone.filter(it => plain_spelling(it.name) == spelling) is [named] { return named.id }
+  if matching(everyone, typed) is [listed] { listed.id } else { none }
+}
+
 // Finds someone by their name or title. The field shows `chosen` except while it's being typed in.
-pub view PersonPicker(label: Str, chosen: Str = "", on.pick: Id) {
+// `on.leave` gets whatever was typed and not picked.
+pub view PersonPicker(label: Str, chosen: Str = "", on.pick: Id, on.leave: Text) {
   var typed: Text? = none
 
   <combobox.Combobox
@@ -38,7 +50,10 @@ pub view PersonPicker(label: Str, chosen: Str = "", on.pick: Id) {
     on.focus={@typed = ""}
     on.pointerdown={if @typed is none { @typed = "" }}
     on.input={@typed = value}
-    on.blur={@typed = none}
+    on.blur={
+      on.leave(@typed else "")
+      @typed = none
+    }
     on.pick={
       @typed = none
       on.pick(value.id)

@@ -1,8 +1,10 @@
 // A name that's typed as the requester is either taken, or the page says that it wasn't.
+import messages
 import test_tabs { BrowserTab, css, open_tab }
 import ./org { Org }
 import ./page_helpers { add_report, ask_as, open_on, signature }
 import ./people { Person }
+import ./person_picker { meant_by }
 
 with test_tabs
 
@@ -123,4 +125,27 @@ test "whatever is typed, and however the field is left, the name is taken or the
     refusal = "“{typed.written.trim()}” wasn’t taken. {name} is still asking."
     expect message(tab) == (if meant is none { refusal } else { "" })
   }
+}
+
+test "the person who's meant is found among any colleagues" (
+  colleagues: List<Colleague>,
+  typed: Spelling,
+) with Intl = messages.English {} {
+  expect meant_by(staff_of(colleagues), typed.written) == plainly_meant(colleagues, typed)
+}
+
+test "the message goes once someone is chosen, and doesn't move what's being clicked" {
+  tab = open_tab("/")
+  before = tab.bounding_box("Nobody’s in")
+  tab_out_of(tab, "Zed")
+  expect message(tab) != "" and tab.bounding_box("Nobody’s in") == before
+  ask_as(tab, "Jonas", 1)
+  expect message(tab) == ""
+}
+
+test "leaving Find someone chooses nobody, and says nothing" {
+  tab = open_tab("/")
+  tab.type("Find someone", each("Jonas Berg", "Zed"))
+  tab.press("tab")
+  expect tab.is_visible("Around Sam Okafor on Mar 1") and message(tab) == ""
 }
