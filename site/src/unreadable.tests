@@ -1,6 +1,7 @@
 // The chart that the page last couldn't read can be downloaded, and once mended it opens as it was.
 import test_tabs { BrowserTab, css, open_tab }
-import ./page_helpers { add_report, chart_in, choose, open_chart }
+import ./model { Desk, Rota }
+import ./page_helpers { add_report, chart_in, choose, open_chart, open_on }
 import ./schedule { monday_to_friday }
 
 with test_tabs
@@ -52,4 +53,41 @@ test "a download that's still damaged is refused for what's wrong with it" {
   open_chart(tab, text.bytes)
   expect refusal(tab).contains(why)
   expect tab.has_text(css("body"), "couldn’t be read") and chart_in(tab).people.size == 12
+}
+
+// Takes each of the menu's downloads to another browser, under the name that it was given.
+fn expect_every_download_to_open(tab: BrowserTab) {
+  saved = chart_in(tab)
+  damage(tab)
+  _ = unreadable_download(tab)
+  [whole, cut] = tab.downloads() else panic("there are two downloads")
+  for (name, text) in [(whole.name, whole.text()), (cut.name, "{cut.text()}}")] {
+    other = open_tab("/", browser: name)
+    choose(other, "Start your own chart")
+    open_chart(other, text.bytes)
+    expect refusal(other) == ""
+    other.click("Replace")
+    expect chart_in(other) == saved
+    offered = other.attribute(css("input[type=file]"), "accept") else ""
+    expect offered.split(',').list().any(ending => name.ends_with(ending))
+  }
+}
+
+test "the folder button offers and opens every download of any chart" (
+  desks: [Desk; 5],
+  rota: Rota,
+) {
+  set_time_limit(120s)
+  tab = open_on(model.org_of(desks, rota: rota), 0)
+
+  // After an edit, what's saved is the page's own writing.
+  add_report(tab, "Ola")
+  expect_every_download_to_open(tab)
+}
+
+test "so it does of the sample, which is saved without its people once an edit is undone" {
+  tab = open_tab("/")
+  add_report(tab, "Ola")
+  tab.click("Undo")
+  expect_every_download_to_open(tab)
 }
