@@ -83,10 +83,12 @@ Some smaller rules:
 - A form or a removal is refused if another tab has changed what it edits, or renamed its person,
   since it was opened. Undo, Redo and replacing the chart are refused if this tab has missed a save.
 - A warning stays in sight while the chart can't be saved. A saved chart that can't be read can be
-  downloaded from the ⋯ menu, to mend by hand.
+  downloaded from the ⋯ menu, to mend by hand. The folder button opens it once it's mended, and until
+  then gives the reason that it can't.
 - A card with a handoff's dates shows the most that the handoff allows.
 - The sample's dates count from this week's Monday until it's edited. Its cases are offered only
-  until then. An unedited sample isn't stored, so a browser that had the old one now has the new.
+  until then. An unedited sample is stored only as `{}`, so a browser that had the old one now has the
+  new, and a file of just `{}` opens as the sample.
 - On a phone, the chart opens with the signer's card in sight, even if the requester's then isn't.
   If it's centered on someone else, it draws back to show them and the signer.
 - A trail that's cut off at the window's foot says that there's more.

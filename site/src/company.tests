@@ -1,6 +1,9 @@
 // Nothing that someone has entered may be lost, whatever another tab or the browser does.
+import json
 import test_tabs { BrowserTab, css, open_tab }
+import ./chart_file
 import ./helpers { ann, march, small_org }
+import ./model { Desk, Rota }
 import ./page_helpers { add_report, as_saved, choose, open_chart, open_on, people_in, type_days }
 
 with test_tabs
@@ -172,4 +175,10 @@ test "a saved chart that can't be read can be downloaded, whatever has replaced 
   if each(false, true) { tab.reload() }
   choose(tab, "Download the unreadable chart")
   expect tab.downloads()[0].text() == damaged
+}
+
+test "whatever the browser is given to save opens from a file" (desks: [Desk; 5], rota: Rota) {
+  chart = model.org_of(desks, rota: rota)
+  untouched = each(small_org(), chart)
+  expect chart_file.parse_either(json.encode(to_save(chart, untouched)), untouched) == chart
 }

@@ -36,7 +36,7 @@ pub view Toolbar() {
     class="ghost icon"
     aria-label="Open a chart"
     data-tip="Open a chart"
-    accept=".json"
+    accept=".json,.txt"
     multiple={false}
     on.files={for file in value { open_file(file) }}
   >
@@ -75,7 +75,8 @@ action open_file(file: File) {
   queue if running
 
   text = await Files.read_text(file) else return refuse_file("It isn’t text.")
-  opened = chart_file.parse(text) catch bad { return refuse_file(bad.why) }
+  untouched = sample.company(company.today)
+  opened = chart_file.parse_either(text, untouched) catch bad { return refuse_file(bad.why) }
   asker = opened.people.first_where(person => person.manager is not none) else opened.people[0]
   load(opened, asker.id)
 }

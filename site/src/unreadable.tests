@@ -1,7 +1,6 @@
 // The chart that the page last couldn't read can be downloaded, and once mended it opens as it was.
 import test_tabs { BrowserTab, css, open_tab }
-import ./model { Desk, Rota }
-import ./page_helpers { add_report, chart_in, choose, open_chart, open_on }
+import ./page_helpers { add_report, chart_in, choose, open_chart }
 import ./schedule { monday_to_friday }
 
 with test_tabs
@@ -44,10 +43,10 @@ test "a download that's still damaged is refused for what's wrong with it" {
   tab = with_ola_damaged()
   cut = unreadable_download(tab)
   mended = "{cut}}"
-  cap = mended.find_bytes(`"cap"`) else panic("Helena's handoff has a cap")
   (text, why) = each(
-    (cut, "ends"),
-    (mended.replace(`"cap"`, `"cpa"`), "the name at column {mended[..cap].char_count() + 1} "),
+    (cut, "ends too soon"),
+    (mended.replace(`"cap"`, `"cpa"`), "cpa isn't allowed here"),
+    (mended.replace(`"cap"`, `"cap":1,"cap"`), "appears twice"),
     (mended.replace("Ola", ""), "Everyone needs a name."),
   )
   open_chart(tab, text.bytes)
@@ -55,8 +54,13 @@ test "a download that's still damaged is refused for what's wrong with it" {
   expect tab.has_text(css("body"), "couldn’t be read") and chart_in(tab).people.size == 12
 }
 
-// Takes each of the menu's downloads to another browser, under the name that it was given.
-fn expect_every_download_to_open(tab: BrowserTab) {
+test "the folder button offers and opens every download, under the name that it was given" {
+  set_time_limit(120s)
+  tab = open_tab("/")
+  add_report(tab, each("Ola", `"org": {}`))
+
+  // Once its edit is undone, the sample is saved without its people.
+  if each(false, true) { tab.click("Undo") }
   saved = chart_in(tab)
   damage(tab)
   _ = unreadable_download(tab)
@@ -71,23 +75,4 @@ fn expect_every_download_to_open(tab: BrowserTab) {
     offered = other.attribute(css("input[type=file]"), "accept") else ""
     expect offered.split(',').list().any(ending => name.ends_with(ending))
   }
-}
-
-test "the folder button offers and opens every download of any chart" (
-  desks: [Desk; 5],
-  rota: Rota,
-) {
-  set_time_limit(120s)
-  tab = open_on(model.org_of(desks, rota: rota), 0)
-
-  // After an edit, what's saved is the page's own writing.
-  add_report(tab, "Ola")
-  expect_every_download_to_open(tab)
-}
-
-test "so it does of the sample, which is saved without its people once an edit is undone" {
-  tab = open_tab("/")
-  add_report(tab, "Ola")
-  tab.click("Undo")
-  expect_every_download_to_open(tab)
 }
