@@ -76,3 +76,21 @@ test "the folder button offers and opens every download, under the name that it 
     expect offered.split(',').list().any(ending => name.ends_with(ending))
   }
 }
+
+fn who_is_in_download(tab: BrowserTab) -> List<Str> {
+  text = unreadable_download(tab)
+  ["Ola", "Bea", "Cy", "Dee"].filter(name => text.contains("\"{name}\""))
+}
+
+test "the download is of the chart that was damaged last" {
+  tab = with_ola_damaged()
+  add_report(tab, "Bea")
+  damage(tab)
+  add_report(tab, "Cy")
+  expect who_is_in_download(tab) == ["Bea"]
+  tab.reload()
+  expect who_is_in_download(tab) == ["Bea"]
+  damage(tab)
+  add_report(tab, "Dee")
+  expect who_is_in_download(tab) == ["Cy"]
+}
