@@ -1,6 +1,7 @@
 // The chart that the page last couldn't read can be downloaded, and once mended it opens as it was.
-import test_tabs { BrowserTab, css, open_tab }
-import ./page_helpers { add_report, chart_in, choose, open_chart }
+import test_tabs { BrowserTab, css, open_blank_tab, open_tab }
+import ./helpers { small_org }
+import ./page_helpers { add_report, as_saved, chart_in, choose, open_chart }
 import ./schedule { monday_to_friday }
 
 with test_tabs
@@ -93,4 +94,67 @@ test "the download is of the chart that was damaged last" {
   damage(tab)
   add_report(tab, "Dee")
   expect who_is_in_download(tab) == ["Cy"]
+}
+
+// Each mark gives a different unreadable text.
+type Event =
+  | damaged_and_reloaded(mark: Int)
+  | damaged_elsewhere(mark: Int)
+  | mended_in_storage
+  | edit_made
+  | edit_with_no_room
+  | reload
+
+fn live_through(events: [Event]) {
+  tab = open_tab("/")
+  var latest: Text? = none
+  for at, event in events {
+    match event {
+      :damaged_and_reloaded(mark) | :damaged_elsewhere(mark) => {
+        latest = "\{{mark}"
+        tab.store(:local, "organization", latest, is_heard: event is :damaged_elsewhere(_))
+        if event is :damaged_and_reloaded(_) { tab.reload() }
+        expect tab.has_text(css("body"), "couldn’t be read")
+      }
+      :mended_in_storage => tab.store(:local, "organization", as_saved(small_org()))
+      :edit_made | :edit_with_no_room => {
+        tab.set_storage_full(event == :edit_with_no_room)
+        add_report(tab, "P{at}")
+        tab.set_storage_full(false)
+      }
+      :reload => tab.reload()
+    }
+
+    if latest is some(text) { expect unreadable_download(tab) == text }
+  }
+}
+
+test "whatever happens, the download is what the page last couldn't read" {
+  set_time_limit(120s)
+  events: List<Event> = [
+    :damaged_and_reloaded(1), :damaged_elsewhere(3), :mended_in_storage, :edit_made,
+    :edit_with_no_room, :reload,
+  ]
+
+  live_through([
+    :damaged_and_reloaded(1), :edit_made, :damaged_and_reloaded(2), each(events), each(events),
+    :edit_made, :reload,
+  ])
+}
+
+test "so it is after more than ten" {
+  set_time_limit(120s)
+  live_through(
+    List.filled_by(12, at => at).flat_map(at => [Event.damaged_and_reloaded(at), :edit_made])
+      + [:reload]
+  )
+}
+
+test "so it is if the page left its copies before this was a rule" {
+  tab = open_blank_tab()
+  tab.store(:local, "organization", as_saved(small_org()))
+  tab.store(:local, "organization.unread", "\{1")
+  tab.store(:local, "organization.unread.2", "\{2")
+  tab.visit("/")
+  expect unreadable_download(tab) == "\{2"
 }
