@@ -84,7 +84,8 @@ Some smaller rules:
   since it was opened. Undo, Redo and replacing the chart are refused if this tab has missed a save.
 - A warning stays in sight while the chart can't be saved. A saved chart that can't be read can be
   downloaded from the ⋯ menu, to mend by hand. The folder button opens it once it's mended, and until
-  then gives the reason that it can't.
+  then gives the reason that it can't. The download is the chart that was most recently found
+  unreadable, after any edits and reloads. Earlier ones stay in the browser's storage.
 - A card with a handoff's dates shows the most that the handoff allows.
 - The sample's dates count from this week's Monday until it's edited. Its cases are offered only
   until then. An unedited sample is stored only as `{}`, so a browser that had the old one now has the
@@ -186,6 +187,7 @@ page gives it everyone in the chart to choose from, in the order of the handoff 
 - The note about a shared name, and the reading of sums.
 - That each form proposes the right change. Each field is edited alone, and the whole chart is read
   back.
+- That the unreadable download is the latest, and that it opens as it was saved once it's mended.
 - That someone new never gets the id of someone who has gone. Ids are random, so this is only very
   likely.
 - The trail's words, the "Who's away" lanes, the chart's layout and lines, what's in sight, undo,

@@ -10,6 +10,7 @@ import ./problems { Problem }
 import ./sample
 
 const saved_key = "organization"
+const unread_key = "{saved_key}.unread"
 
 // The untouched sample is saved as none, so that its dates go on following today's.
 data Saved { org: Org? = none }
@@ -38,13 +39,42 @@ pub live is_unsaved = @saved.has_failed
 pub live can_undo = @history.can_undo()
 pub live can_redo = @history.can_redo()
 
-// Saved text that couldn't be read. The slot moves it to a second key at the next save.
+// The saved text that was last found unreadable.
 pub var unread_text: Text? = none
 
-task find_unread_text {
-  restart on @is_unreadable
+// One unreadable text can follow another, or be saved over before this tab has heard of it.
+live other_tabs = storage.watch(saved_key, on.outside_change: find_unread_text())
 
-  @unread_text = Storage.get(:local, if @is_unreadable { saved_key } else { "{saved_key}.unread" })
+task follow_saves {
+  restart on @is_unreadable, @org
+
+  find_unread_text()
+}
+
+// The slot keeps a numbered copy of each unreadable text that it saves over, but none of one that
+// it has had before. So the copy is made here, where it can always go last.
+fn find_unread_text() {
+  last = Storage.keys(:local).filter_map(copy_number).max() else 0
+  kept = Storage.get(:local, copy_key(last))
+  @unread_text = unreadable_now() else kept
+
+  // If there's no room for it, the slot won't save over the text either.
+  if @unread_text != kept { _ = Storage.set(:local, copy_key(last + 1), @unread_text) }
+}
+
+// The slot may not have heard that the text has been replaced, so this tries it again.
+fn unreadable_now() -> Text? {
+  if not @is_unreadable { return none }
+  text = try Storage.get(:local, saved_key)
+  if json.try_decode<Saved>(text) is none { text } else { none }
+}
+
+fn copy_key(number: Int) -> Text {
+  if number == 1 { unread_key } else { "{unread_key}.{number}" }
+}
+
+fn copy_number(key: Str) -> Int? {
+  if key == unread_key { 1 } else { key.strip_prefix("{unread_key}.")?.to_int() }
 }
 
 fn local_today() -> Date {

@@ -142,7 +142,7 @@ test "whatever happens, the download is what the page last couldn't read" {
   ])
 }
 
-test "so it is after more than ten" {
+test "the download is the latest of more than ten" {
   set_time_limit(120s)
   live_through(
     List.filled_by(12, at => at).flat_map(at => [Event.damaged_and_reloaded(at), :edit_made])
@@ -150,11 +150,34 @@ test "so it is after more than ten" {
   )
 }
 
-test "so it is if the page left its copies before this was a rule" {
+test "the download is the latest of the copies that are already in the browser" {
   tab = open_blank_tab()
   tab.store(:local, "organization", as_saved(small_org()))
   tab.store(:local, "organization.unread", "\{1")
   tab.store(:local, "organization.unread.2", "\{2")
   tab.visit("/")
   expect unreadable_download(tab) == "\{2"
+}
+
+test "the download is the latest even if there's no room for a copy" {
+  tab = with_ola_damaged()
+  add_report(tab, "Bea")
+  tab.set_storage_full(true)
+  damage(tab)
+  add_report(tab, "Cy")
+  expect who_is_in_download(tab) == ["Bea"]
+  tab.set_storage_full(false)
+  add_report(tab, "Dee")
+  tab.reload()
+  expect who_is_in_download(tab) == ["Bea"]
+}
+
+test "two tabs that find the same damage keep one copy, which either can download" {
+  tab = with_ola_damaged()
+  other = open_tab("/")
+  add_report(other, "Bea")
+  damage(other)
+  add_report(other, "Cy")
+  expect who_is_in_download(tab) == ["Bea"] and who_is_in_download(other) == ["Bea"]
+  expect tab.stored_keys(:local).count(key => key.contains("unread")) == 2
 }
