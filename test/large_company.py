@@ -123,14 +123,39 @@ def open_file(page, path):
     }}""")
 
 
-def check(page):
+def press_on(page, selector, key, code):
+    page.focus(selector)
+    timed(f"{key} on {selector}", KEY_SECONDS, lambda: page.press(key, code))
+
+
+def change_request(page, name, then):
+    """Uses each control that changes the request, and calls `then` after each."""
+    for change in [
+        lambda: type_into(page, "Amount", "999999"),
+        lambda: type_into(page, "Who’s asking", name),
+        lambda: press_on(page, ":focus", "Tab", 9),
+        lambda: press_on(page, ".day[aria-pressed=true]", "ArrowRight", 39),
+        lambda: press_on(page, "[aria-label='Four weeks later']", "Enter", 13),
+        lambda: press_on(page, "[aria-label='Four weeks earlier']", "Enter", 13),
+        lambda: press_on(page, "input[type=date]", "ArrowUp", 38),
+        lambda: press_on(page, "input[type=date]", "ArrowDown", 40),
+        lambda: type_into(page, "Amount", "24000"),
+    ]:
+        change()
+        then()
+
+
+def check(page, name):
     def choose_everyone():
-        page.run("document.querySelectorAll('[role=tab]')[1].click()")
+        press_on(page, "[role=tab]:nth-of-type(2)", "Enter", 13)
         page.wait_for("tbody b")
 
+    def wait_for_table():
+        timed("the table, from the last key", TABLE_SECONDS, lambda: page.wait_for("tbody b"))
+
+    change_request(page, name, then=lambda: None)
     timed("the table, from choosing Everyone", TABLE_SECONDS, choose_everyone)
-    type_into(page, "Amount", "24000")
-    timed("the table, from the last key", TABLE_SECONDS, lambda: page.wait_for("tbody b"))
+    change_request(page, name, then=wait_for_table)
     assert page.texts(".everyone h2")[0].startswith("If each person asked for $24,000 ")
 
     rows = list(zip(page.texts("tbody b"), page.texts("tbody td:nth-child(4)")))
@@ -162,7 +187,7 @@ def main():
         try:
             page.call("Page.navigate", url=f"http://127.0.0.1:{server.server_port}/")
             open_file(page, file.name)
-            check(page)
+            check(page, people[-1]["name"][:6])
         finally:
             page.close()
 

@@ -1,4 +1,8 @@
-import test_tabs { css, open_tab }
+import test_tabs { BrowserTab, becomes_true, css, open_tab, wait }
+import ./helpers { away }
+import ./org { Org }
+import ./page_helpers { as_saved, go_to, open_on, signature }
+import ./people { Limit, Person }
 
 with test_tabs
 
@@ -26,4 +30,51 @@ test "a row leads to its person in the chart, and so does a name in the trail" {
   tab.click("Everyone")
   tab.click(css(".trail .who", text: "Priya Raman"))
   expect tab.is_visible("Around Priya Raman on Mar 1")
+}
+
+// Top manages Mid, who is away on Mar 2 and manages everyone else.
+fn crowd(mids_limit: Limit) -> Org {
+  Org.of(List.filled_by(250, id => match id {
+    0 => Person { id, name: "Top", limit: 9_000 }
+    1 => Person { id, name: "Mid", manager: 0, limit: mids_limit, absences: [away(2, 2)] }
+    else => Person { id, name: "Clerk {id}", manager: 1, limit: 0 }
+  }))
+}
+
+// The slip is a clerk's, so every clerk's row should agree with it.
+fn clerks_signers(tab: BrowserTab) -> List<Text> {
+  (names, signers) = (tab.texts(css("tbody b")), tab.texts(css("tbody td:nth-child(4)")))
+  Set.of(
+    List
+      .filled_by(names.size, at => at)
+      .filter(at => names[at].starts_with("Clerk"))
+      .map(at => signers[at])
+  ).keys()
+}
+
+type Change = amount | day | chart
+
+test "no row is ever shown for an earlier request or chart, however quickly they change" {
+  set_time_limit(120s)
+  tab = open_on(crowd(3_000), 2)
+  tab.click("Everyone")
+  if each(false, true) {
+    expect becomes_true(5s, () => clerks_signers(tab) == ["Mid"])
+  }
+
+  change = each(Change.all)
+  always(
+    () => clerks_signers(tab).all(name => name == signature(tab)),
+    () => {
+      match change {
+        :amount => tab.type("Amount", "4000")
+        :day => go_to(tab, 2)
+        :chart => tab.store(:local, "organization", as_saved(crowd(100)))
+      }
+
+      wait(5s)
+    },
+  )
+
+  expect clerks_signers(tab) == ["Top"] and tab.has_text(css(".everyone"), "of 250")
 }
