@@ -1,12 +1,7 @@
 // The file that a chart is downloaded as, and opened from.
 import json { Json }
-import ./org { Org }
-import ./people { Person }
+import ./org { Contents, Org }
 import ./problems { Problem }
-import ./schedule { Schedule }
-
-data Contents { people: List<Person>, schedule: Schedule = Schedule {} }
-Contents is Json { is_saved = true }
 
 // An unreadable chart is downloaded just as the browser had it, in the shape of company's `Saved`.
 data Mended { org: Contents? = none }

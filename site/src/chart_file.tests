@@ -1,7 +1,7 @@
 import ./helpers { holiday, march, small_org }
 import ./model { Desk }
 import ./sample
-import ./schedule { Holiday }
+import ./schedule { Holiday, Schedule }
 import ./weekdays { Weekday }
 
 test "a chart reads back from its file, down to a cap of zero" (desks: [Desk; 5]) {

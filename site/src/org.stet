@@ -8,15 +8,28 @@ import ./problems {
 import ./schedule { Holiday, Schedule }
 import ./weekdays { Weekday }
 
-pub type Org { pub readonly people: List<Person>, pub readonly schedule: Schedule = Schedule {} }
-  // The first two are also run on a saved chart as it's read. The others are what they mean.
-  claim problem_with(@people) is none
-  claim problem_in_schedule(@schedule) is none
+pub type Org {
+  pub readonly people: List<Person>,
+  pub readonly schedule: Schedule = Schedule {},
+  places: Map<Id, Int>,  // Where each person is in `people`.
+}
   claim is_sound(@people)
-  // allow(slow-guard): a company has few holidays, and the chart is the reader's own.
   claim is_sound_schedule(@schedule)
+  claim every id: Id {
+    @places.get(id) == @people.find_where(person => person.id == id)
+  }
 
-pub Org is Json
+// What's saved of an organization. It's read back through `Org.of`, so it's checked like an edit.
+pub data Contents { people: List<Person>, schedule: Schedule = Schedule {} }
+pub Contents is Json { is_saved = true }
+
+pub Org is StandIn {
+  fn stand_in(self) -> Contents { Contents { people: @people, schedule: @schedule } }
+
+  fn from_stand_in(take saved: Contents) -> Org? {
+    Org.of(saved.people, schedule: saved.schedule) catch _ { return none }
+  }
+}
 
 pub fn Org.of(take people: List<Person>, take schedule: Schedule = Schedule {}) -> Org {
   claim succeeds == (is_sound(old people) and is_sound_schedule(old schedule))
@@ -26,7 +39,22 @@ pub fn Org.of(take people: List<Person>, take schedule: Schedule = Schedule {}) 
 
   if problem_with(people) is some(problem) { fail problem }
   if problem_in_schedule(schedule) is some(problem) { fail problem }
-  Org { people, schedule }
+  Org { places: places_in(people), people, schedule }
+}
+
+fn places_in(people: [Person]) -> Map<Id, Int> {
+  claim every id: Id {
+    result.get(id) == people.find_where(person => person.id == id)
+  }
+
+  var places = Map<Id, Int>()
+  for at, person in people {
+    invariant every id: Id { places.get(id) == people[..at].find_where(it => it.id == id) }
+
+    if not places.has(person.id) { places[person.id] = at }
+  }
+
+  places
 }
 
 pub fn Org.find(self, id: Id) -> read Person? {
@@ -35,7 +63,7 @@ pub fn Org.find(self, id: Id) -> read Person? {
     none => every person in @people { person.id != id }
   }
 
-  @people[try @people.find_where(person => person.id == id)]
+  @people[try @places.get(id)]
 }
 
 pub fn Org.has(self, id: Id) -> Bool {
@@ -126,7 +154,7 @@ pub fn Org.all_below(self, senior: Id) -> Set<Id> {
   below
 }
 
-pub fn Org.never_closed(self) -> Org { Org { people: @people } }
+pub fn Org.never_closed(self) -> Org { Org { people: @people, places: @places } }
 
 pub fn Org.unused_id(self) -> Id {
   claim @find(result) is none
