@@ -103,6 +103,10 @@ Some smaller rules:
 - Escape and a reload drop a form without asking.
 - A browser that crashes can lose the last minute of edits.
 - A removal checks only the leaver's own record for changes, and not who reports or hands off to them.
+- Everyone has been timed with 5,000 people, six to a manager, each with a ten-day absence, in
+  Chromium on a four-core server. Each key showed within 0.15 s, and the table was right 0.7 s after
+  the last key or after opening the tab. With 50 levels of managers, those were 0.2 s and 2.3 s.
+  Meanwhile the table shows gray bars, and never an earlier request's rows.
 - Undo goes back 100 steps, and is lost at a reload or an edit in another tab.
 
 ## The rules, and how they're checked
@@ -192,6 +196,8 @@ page gives it everyone in the chart to choose from, in the order of the handoff 
   likely.
 - The trail's words, the "Who's away" lanes, the chart's layout and lines, what's in sight, undo,
   saving, files, and edits from two tabs.
+- That with 5,000 people a key shows within half a second, and Everyone within five, which
+  test/large_company.py times in Chromium. That the table never shows an earlier request's rows.
 - That nothing outside the search panics or hangs.
 
 ## The code

@@ -1,4 +1,4 @@
-import test_tabs { BrowserTab, css, open_tab }
+import test_tabs { BrowserTab, css, open_tab, wait }
 import ./helpers { away, hand_to }
 import ./model { Desk, Question, Rota }
 import ./org { Org }
@@ -34,6 +34,7 @@ test "a company of a thousand gets out of a circle of ten" {
   tab = open_large_company()
   expect tab.count(css(".trail li")) == 11 and signature(tab).ends_with("dorff 1")
   tab.click("Everyone")
+  wait(1s)
   expect tab.texts(css("tbody .badge"))[..2] == ["28", "0"]
 }
 
@@ -45,6 +46,7 @@ test "the page fits a phone, even with long names" {
   tab.click("Who’s away")
   expect not tab.overflows_horizontally(css("html"))
   tab.click("Everyone")
+  wait(1s)
   expect not tab.overflows_horizontally(css("html"))
 }
 

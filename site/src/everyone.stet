@@ -11,6 +11,9 @@ import ./people { Dollars, Id, Person }
 import ./person_picker { Nameplate }
 import ./wording { dollars, short_date }
 
+// This many rows are worked out at a time, and then the page can take a key.
+const batch_size = 100
+
 pub data Row {
   id: Id,
   name: Text,
@@ -64,6 +67,8 @@ pub view Everyone(on.pick: Id) {
 }
 
 view Roll(request: Request, on.pick: Id) {
+  // While this is none, the table shows that it's working.
+  var rows: List<Row>? = none
   live columns = [
     column("name", "Person", also_shows: ["title"]),
     column("status", "That day"),
@@ -71,8 +76,21 @@ view Roll(request: Request, on.pick: Id) {
     column("signer", "Who signs for them"),
     column("stuck", "Stuck days"),
   ]
-  live rows = company.org.people.map(person => row_for(person, request))
   live table = data_table.table(@rows, row => "{row.id}", @columns, default_sort: "-stuck,name")
+
+  task work_out_rows {
+    restart on company.org, request.amount, request.day, calendar.days
+
+    @rows = none
+    everyone = copy company.org.people
+    var found = List<Row>()
+    for batch in everyone.chunks(batch_size) {
+      if not found.is_empty() { await sleep(1ms) }
+      found.append(batch.map(person => row_for(person, request)))
+    }
+
+    @rows = found
+  }
 
   <DataTable table={@table} label="Everyone">
     view cell(row, field) {

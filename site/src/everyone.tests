@@ -78,3 +78,11 @@ test "no row is ever shown for an earlier request or chart, however quickly they
 
   expect clerks_signers(tab) == ["Top"] and tab.has_text(css(".everyone"), "of 250")
 }
+
+test "a large table says that it's working until it has its rows" {
+  tab = open_on(crowd(3_000), 2)
+  tab.click("Everyone")
+  expect tab.count(css("table[aria-busy=true]")) == 1 and tab.count(css("tbody b")) == 0
+  wait(1s)
+  expect tab.count(css("table[aria-busy=true]")) == 0 and clerks_signers(tab) == ["Mid"]
+}
