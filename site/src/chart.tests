@@ -1,5 +1,5 @@
 import test_tabs { BrowserTab, css, open_blank_tab, open_tab, wait }
-import ./page_helpers { center_on }
+import ./page_helpers { ask_as, center_on }
 import ./sample { Story }
 
 with test_tabs
@@ -92,4 +92,40 @@ test "on a phone, someone who's put in the center stays in sight with the signer
   tab = open_on_phone(390)
   center_on(tab, each("Priya", "Jonas"))
   expect is_in_sight(tab, ".signer") and is_in_sight(tab, ".person[aria-current=true]")
+}
+
+fn open_at(size: (Int, Int)) -> BrowserTab {
+  tab = open_blank_tab()
+  tab.set_reduced_motion(true)
+  tab.resize(size.0, size.1)
+  tab.visit("/")
+  tab
+}
+
+// This leaves the chart just below the masthead, as a link to it does.
+fn scroll_to_chart(tab: BrowserTab) {
+  tab.scroll_by(css(".masthead"), 0.0, tab.bounding_box(css("#chart")).y - 64.0)
+  wait(1s)
+}
+
+fn expect_signer_on_screen(tab: BrowserTab, size: (Int, Int)) {
+  expect is_in_sight(tab, ".signer") and is_in_sight(tab, ".signer .badge.success")
+  (card, masthead) = (tab.bounding_box(css(".signer")), tab.bounding_box(css(".masthead")))
+  expect masthead.y + masthead.height <= tab.bounding_box(css(".signer .badge.success")).y
+  expect card.y + card.height <= F64(size.1) and card.width > 140.0
+}
+
+test "whichever way a phone is held or turned, Jonas's chart opens on Sam" {
+  set_time_limit(120s)
+  (first, second) =
+    each(((844, 390), (390, 844)), ((390, 844), (844, 390)), ((740, 360), (360, 740)))
+  tab = open_at(first)
+  ask_as(tab, "Jonas", 1)
+  scroll_to_chart(tab)
+  expect tab.texts(css(".signer b")) == ["Sam Okafor"]
+  expect_signer_on_screen(tab, first)
+  for size in [second, first] {
+    tab.resize(size.0, size.1)
+    expect_signer_on_screen(tab, size)
+  }
 }
