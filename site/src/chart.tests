@@ -1,5 +1,8 @@
 import test_tabs { BrowserTab, css, open_blank_tab, open_tab, wait }
-import ./page_helpers { ask_as, center_on }
+import ./helpers { away, hand_to }
+import ./org { Org }
+import ./page_helpers { as_saved, ask_as, center_on }
+import ./people { Person }
 import ./sample { Story }
 
 with test_tabs
@@ -128,4 +131,60 @@ test "whichever way a phone is held or turned, Jonas's chart opens on Sam" {
     tab.resize(size.0, size.1)
     expect_signer_on_screen(tab, size)
   }
+}
+
+// The requester has `levels` managers, and the one at `signer` has the limit to sign. If that one
+// has stand-ins, the last of them signs.
+table Shape     | levels: Int | signer: Int | stand_ins: Int | reports: Int | name: Str {
+  signer_below  | 12          | 1           | 0              | 0            | "Al"
+  signer_above  | 12          | 12          | 0              | 0            | "Al"
+  signer_beside | 2           | 1           | 20             | 0            | "Al"
+  many_reports  | 1           | 1           | 0              | 150          | "Al"
+  long_name     | 3           | 2           | 1              | 2            | "Maximiliana Wolfeschlegelsteinhausen-Bergerdorff de la Cruz"
+}
+
+fn org_shaped(shape: Shape) -> Org {
+  var staff = List.filled_by(shape.levels + 1, id => Person {
+    id,
+    name: "{shape.name} {id}",
+    manager: if id < shape.levels { id + 1 } else { none },
+    limit: if id == shape.signer { 9_000 } else { 0 },
+  })
+
+  var holder = shape.signer
+  for _ in 0..shape.stand_ins {
+    staff[holder].absences.push(away(1, 1))
+    staff[holder].handoffs.push(hand_to(staff.size, 1, 1))
+    holder = staff.size
+    staff.push(Person { id: holder, name: "Stand-in", limit: 9_000 })
+  }
+
+  for _ in 0..shape.reports {
+    staff.push(Person { id: staff.size, name: "Report", manager: 0, limit: 0 })
+  }
+
+  Org.of(staff)
+}
+
+test "on any phone, either way up, any shape of chart opens with the signer on the screen" {
+  set_time_limit(120s)
+  shape = each(Shape.all)
+  (short, long) = each((320, 568), (360, 740), (430, 932))
+  tab = open_at((short, long))
+  tab.store(:local, "organization", as_saved(org_shaped(shape)))
+  tab.store(:local, "requester", "0")
+  for size in [(short, long), (long, short)] {
+    tab.resize(size.0, size.1)
+    tab.reload()
+    scroll_to_chart(tab)
+    expect_signer_on_screen(tab, size)
+  }
+}
+
+test "a desktop shows the whole chart at its full width, even in a short window" {
+  (width, height) = each((1024, 768), (1366, 625), (1366, 400))
+  tab = open_at((width, height))
+  ask_as(tab, "Jonas", 1)
+  wait(1s)
+  expect tab.bounding_box(css(".stage")) == tab.bounding_box(css(".canvas"))
 }
