@@ -90,8 +90,11 @@ Some smaller rules:
 - The sample's dates count from this week's Monday until it's edited. Its cases are offered only
   until then. An unedited sample is stored only as `{}`, so a browser that had the old one now has the
   new, and a file of just `{}` opens as the sample.
-- On a phone, the chart opens with the signer's card in sight, even if the requester's then isn't.
-  If it's centered on someone else, it draws back to show them and the signer.
+- On a phone, whichever way it's held, the chart opens with the signer's card in sight, even if the
+  requester's then isn't. If it's centered on someone else, it draws back to show them and the
+  signer. If the phone is turned while the chart is across the middle of its screen, the page stays
+  at the chart. A window counts as a phone if it's under 640 pixels wide, or under both 1,152 wide
+  and 500 high.
 - A trail that's cut off at the window's foot says that there's more.
 
 ## Limits
@@ -100,6 +103,9 @@ Some smaller rules:
   note, can sign for themselves.
 - Cards and lines are marked with the trail only where they show the authority that it used, so a
   chart that's centered on someone other than the requester may have no marks.
+- A phone shows the signer's card if the chart's heading and buttons leave 112 pixels of the screen
+  below them. That's been tested down to 568 × 320, with names of 60 letters. A chart that's centered
+  on someone else may have no card for the signer, or may draw back too far to read.
 - Escape and a reload drop a form without asking.
 - A browser that crashes can lose the last minute of edits.
 - A removal checks only the leaver's own record for changes, and not who reports or hands off to them.

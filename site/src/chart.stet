@@ -1,8 +1,9 @@
 import icons { Icon }
+import page
 import extra/zoomable { Zoom, Zoomable }
 import ./asking
 import ./company
-import ./drawing { Aim, Frame, Journey, close_up, frame_of, path_of, step_at }
+import ./drawing { Aim, Canvas, Frame, Journey, Pixels, close_up, frame_of, path_of, step_at }
 import ./layout { Card, Chart, Part, card_height, card_width, chart_around }
 import ./people { Id }
 import ./person_picker { Nameplate, PersonPicker }
@@ -20,49 +21,95 @@ live journey = Journey {
 }
 
 pub view OrgChart() {
+  <section id="chart" class="panel chart">
+    <div class="screenful" class.phone={screen.is_phone}>
+      <header>
+        <h2>"Around {asking.center.name} on {short_date(asking.day, company.today)}"</h2>
+        if asking.center.id != asking.requester.id {
+          <button class="ghost" on.click={asking.center_on(asking.requester.id)}>
+            <Icon name={icons.locate_fixed}/>"Back to {asking.requester.name}"
+          </button>
+        }
+        <button class="ghost" on.click={Window.focus("profile")}>
+          <Icon name={icons.pencil}/>"Edit their record"
+        </button>
+        <div class="search">
+          <PersonPicker label="Find someone" on.pick={asking.center_on(value)}/>
+        </div>
+      </header>
+      if company.org.people.size == 1 {
+        <p class="alert primary">
+          "To build the chart, add a manager or a report in the record below it."
+        </p>
+      }
+      <Picture/>
+    </div>
+    <Legend/>
+  </section>
+}
+
+view Picture() {
   var zoom = Zoom()
+  var canvas: Canvas? = none  // It's only measured on a phone.
+  var is_being_read = false
   live wanted = cards_to_show(@shown, asking.told, asking.requester.id)
   live places = @wanted.map(card => (card.x, card.y))
 
   // The whole chart would be too small to read on a phone, so there it starts close up.
-  task aim {
-    restart on asking.center.id, @frame, @places, screen.is_narrow
+  live start = @canvas.map(it => zoom_to(close_up(@wanted, it), @frame, it)) else Zoom()
 
-    @zoom = if screen.is_narrow { zoom_to(close_up(@wanted, screen.width), @frame) } else { Zoom() }
+  task aim {
+    restart on asking.center.id, @frame, @places, @canvas
+
+    @zoom = @start
   }
 
-  <section id="chart" class="panel chart">
-    <header>
-      <h2>"Around {asking.center.name} on {short_date(asking.day, company.today)}"</h2>
-      if asking.center.id != asking.requester.id {
-        <button class="ghost" on.click={asking.center_on(asking.requester.id)}>
-          <Icon name={icons.locate_fixed}/>"Back to {asking.requester.name}"
-        </button>
-      }
-      <button class="ghost" on.click={Window.focus("profile")}>
-        <Icon name={icons.pencil}/>"Edit their record"
-      </button>
-      <div class="search">
-        <PersonPicker label="Find someone" on.pick={asking.center_on(value)}/>
-      </div>
-    </header>
-    if company.org.people.size == 1 {
-      <p class="alert primary">
-        "To build the chart, add a manager or a report in the record below it."
-      </p>
+  task measure {
+    restart on screen.is_phone
+
+    @canvas = none
+    if screen.is_phone {
+      await page.watch_rect("#chart .canvas", box => follow(box else return))
     }
-    <div class="canvas" class.narrow={screen.is_narrow} style.--tallness={percent(@frame.height)}>
-      <Zoomable label="Organization chart" fills={screen.is_narrow} zoom={edit @zoom}>
-        // One em is ten of the layout's units, so the cards' text scales with the chart.
-        <div class="stage" style.font-size="{percent(10)}cqw">
-          // New lines fade in while the cards are moving.
-          <Lines key="{asking.center.id} {@frame.left} {@frame.top} {@frame.width}"/>
-          for at, card in @shown.cards key card_key(@shown, at) { <PersonCard card={card}/> }
-        </div>
-      </Zoomable>
-    </div>
-    <Legend/>
-  </section>
+  }
+
+  fn follow(box: page.Rect) {
+    now = canvas_of(box) else return
+
+    // Turning the phone moves the chart down or up the page, so this goes after it.
+    if @is_being_read and @canvas is some(before) and before.width != now.width {
+      Window.scroll_to("chart")
+    } else {
+      @is_being_read = box.y < F64(screen.height) / 2.0 < box.y + box.height
+    }
+
+    @canvas = now
+  }
+
+  <div
+    class="canvas"
+    style.--width={@frame.width}
+    style.--height={@frame.height}
+    style.--fit={@canvas.map(it => fit(@frame, it))}
+  >
+    <Zoomable
+      label="Organization chart"
+      fills={screen.is_phone}
+      most={max(8.0, 2.0 * @start.scale)}
+      zoom={edit @zoom}
+    >
+      <div class="fitted"><div class="sheet"><Stage/></div></div>
+    </Zoomable>
+  </div>
+}
+
+view Stage() {
+  // One em is ten of the layout's units, so the cards' text scales with the chart.
+  <div class="stage" style.font-size="{percent(10)}cqw">
+    // New lines fade in while the cards are moving.
+    <Lines key="{asking.center.id} {@frame.left} {@frame.top} {@frame.width}"/>
+    for at, card in @shown.cards key card_key(@shown, at) { <PersonCard card={card}/> }
+  </div>
 }
 
 // The signer's card, and with it the center if that's someone whom the reader has asked to see.
@@ -71,10 +118,22 @@ fn cards_to_show(chart: Chart, steps: [Step], requester: Id) -> List<Card> {
   if chart.cards[0].person.id == requester { [signer] } else { [signer, chart.cards[0]] }
 }
 
-fn zoom_to(aim: Aim, whole: Frame) -> Zoom {
+fn canvas_of(box: page.Rect) -> Canvas? {
+  Canvas {
+    width: try Pixels.of(try box.width.to_int()),
+    height: try Pixels.of(try box.height.to_int()),
+  }
+}
+
+// How many pixels each of the layout's units has when the whole frame is in the canvas.
+fn fit(whole: Frame, canvas: Canvas) -> F64 {
+  min(F64(canvas.width) / F64(whole.width), F64(canvas.height) / F64(whole.height))
+}
+
+fn zoom_to(aim: Aim, whole: Frame, canvas: Canvas) -> Zoom {
   (width, height) = (F64(whole.width), F64(whole.height))
   Zoom(
-    scale: width / F64(aim.width),
+    scale: F64(canvas.width) / F64(aim.width) / fit(whole, canvas),
     x: F64(aim.x - whole.left) / width,
     y: F64(aim.y - whole.top) / height,
   )
