@@ -2,8 +2,23 @@
 
 .fields { display: grid; grid-template-columns: repeat(4, minmax(0, 1fr)); gap: 0.75rem }
 
-/* Its line is kept free, or it would move a button from under the click that left the field. */
-.untaken { min-height: 1.5rem; margin: 0; color: var(--destructive); font-size: 0.8125rem; font-weight: 600; line-height: 1.5rem; overflow-wrap: anywhere }
+/* It straddles the gap below the fields, or it would move a button from under the click that left them. */
+.untaken {
+  position: relative;
+  width: fit-content;
+  min-height: 1.125rem;
+  margin: -0.1875rem 0;
+  padding-inline: 0.5rem;
+  border-radius: 0.375rem;
+  color: var(--card);
+  font-size: 0.8125rem;
+  line-height: 1.125rem;
+  overflow-wrap: anywhere;
+  pointer-events: none;
+}
+
+.untaken:last-child { margin-bottom: -0.9375rem }
+.untaken.shown { background: var(--destructive) }
 
 .stories { display: flex; flex-wrap: wrap; gap: 0.375rem; align-items: center }
 .stories span { margin-inline-end: 0.25rem; color: var(--muted-foreground); font-size: 0.8125rem }

@@ -99,7 +99,7 @@ pub view RequestForm() {
         </select>
       </label>
     </div>
-    <p class="untaken" role="status">
+    <p class="untaken" class.shown={@untaken is not none} role="status">
       if @untaken is some(text) { "“{text}” wasn’t taken. {@requester.name} is still asking." }
     </p>
     if company.is_sample { <Stories/> }
