@@ -83,13 +83,13 @@ Some smaller rules:
 - A form or a removal is refused if another tab has changed what it edits, or renamed its person,
   since it was opened. Undo, Redo and replacing the chart are refused if this tab has missed a save.
 - A warning stays in sight while the chart can't be saved. A saved chart that can't be read can be
-  downloaded from the ⋯ menu, to mend by hand. The folder button opens it once it's mended, and until
-  then gives the reason that it can't. The download is the chart that was most recently found
+  downloaded from the ⋯ menu, to mend by hand. The folder button opens it once it's mended, and
+  until then gives the reason that it can't. The download is the chart that was most recently found
   unreadable, after any edits and reloads. Earlier ones stay in the browser's storage.
 - A card with a handoff's dates shows the most that the handoff allows.
 - The sample's dates count from this week's Monday until it's edited. Its cases are offered only
-  until then. An unedited sample is stored only as `{}`, so a browser that had the old one now has the
-  new, and a file of just `{}` opens as the sample.
+  until then. An unedited sample is stored only as `{}`, so a browser that had the old one now has
+  the new, and a file of just `{}` opens as the sample.
 - On a phone, whichever way it's held, the chart opens with the signer's card in sight, even if the
   requester's then isn't. If it's centered on someone else, it draws back to show them and the
   signer. If the phone is turned while the chart is across the middle of its screen, the page stays
@@ -104,8 +104,8 @@ Some smaller rules:
 - Cards and lines are marked with the trail only where they show the authority that it used, so a
   chart that's centered on someone other than the requester may have no marks.
 - A phone shows the signer's card if the chart's heading and buttons leave 112 pixels of the screen
-  below them. That's been tested down to 568 × 320, with names of 60 letters. A chart that's centered
-  on someone else may have no card for the signer, or may draw back too far to read.
+  below them. That's been tested down to 568 × 320, with names of 60 letters. A chart that's
+  centered on someone else may have no card for the signer, or may draw back too far to read.
 - Escape and a reload drop a form without asking.
 - A browser that crashes can lose the last minute of edits.
 - A removal checks only the leaver's own record for changes, and not who reports or hands off to them.
