@@ -3,7 +3,7 @@ import test_tabs { BrowserTab, css, open_tab }
 import ./helpers { ann, holiday, small_org }
 import ./org { Org }
 import ./schedule { Schedule, monday_to_friday }
-import ./page_helpers { ask_as, open_form, open_on, revise, signature, trail, type_days }
+import ./page_helpers { ask_as, open_form, open_on, revise, row_of, signature, trail, type_days }
 
 with test_tabs
 
@@ -39,8 +39,8 @@ test "Sam doesn't sign for his own manager, in any part of the page" {
   expect tab.count(css(".person.signer")) == 0
 
   tab.click("Everyone")
-  row = tab.texts(css("tbody b")).find("Priya Raman") else panic("everyone has a row")
-  expect tab.texts(css("tbody td:not(:first-child)"))[4 * row + 2..4 * row + 4] == ["Nobody", "3"]
+  row = row_of(tab, "Priya Raman")
+  expect row.signer == "Nobody" and row.stuck == "3"
   tab.click("Go to Mar 22")
   expect signature(tab) == "Marcus Bell"
 }

@@ -2,7 +2,7 @@ import test_tabs { BrowserTab, css, open_tab, wait }
 import ./helpers { away, hand_to }
 import ./model { Desk, Question, Rota }
 import ./org { Org }
-import ./page_helpers { center_on, open_on, signature, suggestion }
+import ./page_helpers { center_on, open_on, rows_in, signature, suggestion }
 import ./people { Dollars, Person }
 
 with test_tabs
@@ -82,16 +82,15 @@ test "the slip, the trail, the chart, the calendar and the table agree with a pl
 
   // The table ignores the project.
   tab.click("Everyone")
-  names = tab.texts(css("tbody b"))
-  cells = tab.texts(css("tbody td:not(:first-child)"))
+  rows = rows_in(tab)
   for requester in 0..5 {
     own = Question { ..question, requester, is_for_project: false }
-    row = names.find("P{requester}") else panic("everyone has a row")
+    row = rows.first_where(it => it.name == "P{requester}") else panic("everyone has a row")
     working = List.filled_by(28, at => at + 1).filter(day => not rota.is_closed(day))
     stuck = working.count(day => model.signer_on(desks, own, day, rota: rota) is none)
     named = model.signer_on(desks, own, question.day, rota: rota).map(it => "P{it}") else "Nobody"
-    expect cells[4 * row + 2] == (if is_closed { "Closed" } else { named })
-    expect cells[4 * row + 3] == "{stuck}"
+    expect row.signer == (if is_closed { "Closed" } else { named })
+    expect row.stuck == "{stuck}"
   }
 }
 

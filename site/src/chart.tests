@@ -1,7 +1,7 @@
-import test_tabs { BrowserTab, css, open_blank_tab, open_tab, wait }
+import test_tabs { BrowserTab, css, open_tab, wait }
 import ./helpers { away, hand_to }
 import ./org { Org }
-import ./page_helpers { as_saved, ask_as, center_on }
+import ./page_helpers { ask_as, center_on, open_at, store_request }
 import ./people { Person }
 import ./sample { Story }
 
@@ -57,16 +57,7 @@ test "a line meets the two cards that it joins" {
   expect (line.y - priya.y - priya.height).abs() < 3.0
 }
 
-fn open_on_phone(width: Int) -> BrowserTab {
-  tab = open_blank_tab()
-  tab.resize(width, 740)
-  tab.visit("/")
-  tab
-}
-
 fn is_in_sight(tab: BrowserTab, card: Str) -> Bool {
-  // The cards glide to their places.
-  tab.set_reduced_motion(true)
   wait(1s)
   (inner, outer) = (tab.bounding_box(css(card)), tab.bounding_box(css(".canvas")))
   outer.x <= inner.x
@@ -77,7 +68,7 @@ fn is_in_sight(tab: BrowserTab, card: Str) -> Bool {
 
 test "on a phone, the signer's card is in sight and large enough to read" {
   set_time_limit(120s)
-  tab = open_on_phone(each(320, 390, 639))
+  tab = open_at((each(320, 390, 639), 740))
   expect is_in_sight(tab, ".signer") and tab.bounding_box(css(".signer")).width > 140.0
   for story in Story.all.filter(it => it != :gap) {
     tab.click(story.label)
@@ -92,17 +83,9 @@ test "on a phone, the signer's card is in sight and large enough to read" {
 
 test "on a phone, someone who's put in the center stays in sight with the signer" {
   set_time_limit(120s)
-  tab = open_on_phone(390)
+  tab = open_at((390, 740))
   center_on(tab, each("Priya", "Jonas"))
   expect is_in_sight(tab, ".signer") and is_in_sight(tab, ".person[aria-current=true]")
-}
-
-fn open_at(size: (Int, Int)) -> BrowserTab {
-  tab = open_blank_tab()
-  tab.set_reduced_motion(true)
-  tab.resize(size.0, size.1)
-  tab.visit("/")
-  tab
 }
 
 // This leaves the chart just below the masthead, as a link to it does.
@@ -171,8 +154,7 @@ test "on any phone, either way up, any shape of chart opens with the signer on t
   shape = each(Shape.all)
   (short, long) = each((320, 568), (360, 740), (430, 932))
   tab = open_at((short, long))
-  tab.store(:local, "organization", as_saved(org_shaped(shape)))
-  tab.store(:local, "requester", "0")
+  store_request(tab, org_shaped(shape), 0)
   for size in [(short, long), (long, short)] {
     tab.resize(size.0, size.1)
     tab.reload()

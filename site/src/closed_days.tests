@@ -1,6 +1,6 @@
 // The sample's weekends and its holiday, as the whole page shows them.
 import test_tabs { css, open_blank_tab, open_tab, wait }
-import ./page_helpers { ask_as, go_to, row_of, signature, slip, trail }
+import ./page_helpers { ask_as, go_to, row_of, rows_in, signature, slip, trail }
 
 with test_tabs
 
@@ -14,7 +14,7 @@ test "a stuck request waits over the weekend, which isn't counted as stuck" {
 
   tab.click("Everyone")
   names = ["Sam Okafor", "Ingrid Solberg", "Helena Voss"]
-  expect names.map(name => row_of(tab, name)[3]) == ["3", "5", "19"]
+  expect names.map(name => row_of(tab, name).stuck) == ["3", "5", "19"]
   ask_as(tab, "Ingrid", 18)
   expect tab.texts(css(".calendar .status")) == ["Nobody can sign Mar 17 – Mar 23"]
 }
@@ -33,7 +33,7 @@ test "a Saturday and a holiday are closed, and offer the next day with a signer"
   expect slip(tab)
     == "Closed | Founders’ Day | Waiting won’t help. The highest limit among the approvers is $100,000."
   tab.click("Everyone")
-  expect tab.texts(css("tbody td:nth-child(4)")) == List.filled(12, "Closed")
+  expect rows_in(tab).map(row => row.signer) == List.filled(12, "Closed")
 }
 
 test "on a Saturday the page opens closed, and the cases still fall on working days" {

@@ -2,15 +2,14 @@
 import json
 import test_tabs { BrowserTab, css, open_tab }
 import ./chart_file
-import ./helpers { ann, march, small_org }
+import ./helpers { ann, helena, march, small_org }
 import ./model { Desk, Rota }
-import ./page_helpers { add_report, as_saved, choose, open_chart, open_on, people_in, type_days }
+import ./page_helpers {
+  add_report, as_saved, capped_handoff, choose, open_chart, open_on, people_in, save_elsewhere,
+  saved_text, type_days,
+}
 
 with test_tabs
-
-const helena = 0
-
-fn saved_text(tab: BrowserTab) -> Text? { tab.stored(:local, "organization") }
 
 // Every dialog in Helena's record.
 table Dialog  | opener: Str                    | closer: Str {
@@ -18,7 +17,7 @@ table Dialog  | opener: Str                    | closer: Str {
   new_manager | "Add a manager"                | "Save"
   new_report  | "Add a report"                 | "Save"
   absence     | "Edit Travel, Mar 17 – Mar 23" | "Save"
-  handoff     | "Edit Ingrid Solberg, Mar 20 – Mar 23, up to $30,000" | "Save"
+  handoff     | capped_handoff                 | "Save"
   dotted_line | "Add a dotted line"            | "Save"
   removal     | "Remove"                       | "Remove them"
 }
@@ -103,9 +102,7 @@ test "an id is never given to a second person, however the first went and the se
 }
 
 // A tab that's frozen isn't told when another one saves.
-fn miss_a_save(tab: BrowserTab) {
-  tab.store(:local, "organization", as_saved(small_org()), is_heard: false)
-}
+fn miss_a_save(tab: BrowserTab) { save_elsewhere(tab, as_saved(small_org()), is_heard: false) }
 
 test "Undo doesn't erase a chart whose save this tab missed" {
   tab = open_tab("/")
@@ -169,7 +166,7 @@ test "a saved chart that can't be read can be downloaded, whatever has replaced 
   sound = as_saved(small_org())
   damaged: Text = each(sound.replace("Cleo", ""), sound.replace("]", ""))
   tab = open_tab("/")
-  tab.store(:local, "organization", damaged)
+  save_elsewhere(tab, damaged)
   if each(false, true) { choose(tab, "Start your own chart") }
   if each(false, true) { add_report(tab, "Ola") }
   if each(false, true) { tab.reload() }

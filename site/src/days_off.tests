@@ -1,6 +1,6 @@
 // A part-timer's days off, as the whole page shows them.
 import test_tabs { BrowserTab, css, open_tab }
-import ./helpers { march }
+import ./helpers { grace, march }
 import ./page_helpers {
   ask_as, center_on, go_to, open_form, people_in, row_of, signature, slip, trail, type_days,
 }
@@ -33,7 +33,7 @@ test "the trail, the card, the lanes and Everyone show a day off" {
   expect fridays.map(day => tab.count(css(".bar-uncovered[aria-label='Nobody, Mar {day}']")))
     == [1, 1, 1, 0]
   tab.click("Everyone")
-  expect row_of(tab, "Grace Kim")[0] == "Day off"
+  expect row_of(tab, "Grace Kim").that_day == "Day off"
 }
 
 test "a handoff covers the days off within its dates, and no other days" {
@@ -66,7 +66,7 @@ test "an absence is given in place of a day off that it covers" {
   expect tab.texts(css(".reason"))[0] == "Is on vacation Mar 5, with no stand-in that day."
   expect tab.texts(css(".person[aria-current=true] .badge")) == ["Away"]
   tab.click("Everyone")
-  expect row_of(tab, "Grace Kim")[0] == "Vacation"
+  expect row_of(tab, "Grace Kim").that_day == "Vacation"
 }
 
 fn toggle_days_off(tab: BrowserTab, name: Str, toggled: [Weekday]) {
@@ -104,11 +104,11 @@ test "a person's form keeps their days off, changes them, or gives them to someo
   tab.type("Title", "Auditor")
   tab.click("Save")
   var expected = sample.company(march(1)).people
-  expected[11].title = "Auditor"
-  expect people_in(tab) == expected and expected[11].days_off == [:friday]
+  expected[grace].title = "Auditor"
+  expect people_in(tab) == expected and expected[grace].days_off == [:friday]
 
   toggle_days_off(tab, "Grace", [:friday, :sunday])
-  expected[11].days_off = [:sunday]
+  expected[grace].days_off = [:sunday]
   expect people_in(tab) == expected
 
   tab.click("Add a report")

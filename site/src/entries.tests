@@ -1,5 +1,5 @@
 import test_tabs { BrowserTab, css, open_tab }
-import ./page_helpers { center_on, go_to, open_form, signature, type_days }
+import ./page_helpers { capped_handoff, center_on, go_to, open_form, signature, type_days }
 
 with test_tabs
 
@@ -66,7 +66,7 @@ test "a form says what's wrong, and keeps what was typed" {
 }
 
 test "a cap that can't be read isn't saved as no cap" {
-  tab = open_form("Helena", "Edit Ingrid Solberg, Mar 20 – Mar 23, up to $30,000")
+  tab = open_form("Helena", capped_handoff)
   tab.type("Cap", each("20k", "-1"))
   tab.click("Save")
   expect tab.count(css("dialog")) == 1

@@ -1,7 +1,7 @@
 import test_tabs { BrowserTab, becomes_true, css, open_tab, wait }
 import ./helpers { away }
 import ./org { Org }
-import ./page_helpers { as_saved, go_to, open_on, signature }
+import ./page_helpers { as_saved, go_to, open_on, rows_in, save_elsewhere, signature }
 import ./people { Limit, Person }
 
 with test_tabs
@@ -11,9 +11,7 @@ test "each row has that person's own signer and stuck days, with the worst first
   tab.click("Sam is the stand-in")
   tab.click("Everyone")
   expect tab.count(css("tbody b")) == 12
-  names = tab.texts(css("tbody b"))
-  cells = tab.texts(css("tbody td:not(:first-child)"))
-  rows = List.filled_by(12, at => "{names[at]}: {cells[4 * at..4 * at + 4].join(" / ")}")
+  rows = rows_in(tab).map(it => "{it.name}: {it.that_day} / {it.limit} / {it.signer} / {it.stuck}")
   expect rows[0] == "Helena Voss: In / $100,000 / Nobody / 19"
   expect rows[1] == "Ingrid Solberg: In / $50,000 / Helena Voss / 5"
   expect rows.has("Sam Okafor: In / $2,500 / Marcus Bell / 3")
@@ -43,13 +41,7 @@ fn crowd(mids_limit: Limit) -> Org {
 
 // The slip is a clerk's, so every clerk's row should agree with it.
 fn clerks_signers(tab: BrowserTab) -> List<Text> {
-  (names, signers) = (tab.texts(css("tbody b")), tab.texts(css("tbody td:nth-child(4)")))
-  Set.of(
-    List
-      .filled_by(names.size, at => at)
-      .filter(at => names[at].starts_with("Clerk"))
-      .map(at => signers[at])
-  ).keys()
+  Set.of(rows_in(tab).filter(row => row.name.starts_with("Clerk")).map(row => row.signer)).keys()
 }
 
 type Change = amount | day | chart
@@ -69,7 +61,7 @@ test "no row is ever shown for an earlier request or chart, however quickly they
       match change {
         :amount => tab.type("Amount", "4000")
         :day => go_to(tab, 2)
-        :chart => tab.store(:local, "organization", as_saved(crowd(100)))
+        :chart => save_elsewhere(tab, as_saved(crowd(100)))
       }
 
       wait(5s)

@@ -1,21 +1,11 @@
 // These read the chart back after a form is saved, to see what changed and what didn't.
 import test_tabs
-import ./helpers { days, march }
-import ./page_helpers { open_form, people_in, type_days }
+import ./helpers { days, grace, helena, ingrid, march, priya, sam, tomas }
+import ./page_helpers { capped_handoff, open_form, people_in, type_days }
 import ./people { Absence, DottedLine, Handoff }
 import ./sample
 
 with test_tabs
-
-// These are both ids and positions in the sample.
-const helena = 0
-const ingrid = 1
-const priya = 3
-const tomas = 5
-const sam = 6
-const grace = 11
-
-const capped_handoff = "Edit Ingrid Solberg, Mar 20 – Mar 23, up to $30,000"
 
 fn sample_people() -> List<Person> { sample.company(march(1)).people }
 

@@ -19,6 +19,16 @@ pub fn holiday(first: Int, last: Int, name: Str = "Fair") -> Holiday {
   Holiday { name, days: days(first, last) }
 }
 
+// These are both ids and positions in the sample.
+pub const helena = 0
+pub const ingrid = 1
+pub const priya = 3
+pub const wen = 4
+pub const tomas = 5
+pub const sam = 6
+pub const noor = 9
+pub const grace = 11
+
 // Cleo is at the top, then Dev, then Mia. Ann, Bo and Lee report to Mia.
 pub const cleo = 1
 pub const dev = 2

@@ -1,4 +1,4 @@
-import ./helpers { hand_to, lee, march, mia, small_org }
+import ./helpers { hand_to, ingrid, lee, march, mia, small_org, wen }
 import ./model { Day, Desk, Seat }
 import ./org { Details }
 import ./sample
@@ -61,8 +61,6 @@ test "a large team wraps into rows" {
 }
 
 test "a stand-in's own chart shows whom they're covering for that day" {
-  wen = sample.company(march(1)).people.first_where(it => it.name == "Wen Zhao")?.id
-    else panic("Wen is in the sample")
   expect ties(sample_chart(wen, 1), :handoff) == ["Tomás Reyes > Wen Zhao"]
   expect ties(sample_chart(wen, 4), :handoff).is_empty()
 }
@@ -82,7 +80,6 @@ test "a next stand-in has the borrowed limit, and goes once the handoff has ende
 }
 
 test "a stand-in's own chart shows the cap on what they're covering" {
-  ingrid = 1
   covered = sample_chart(ingrid, 20).cards.filter(card => card.part is :covered(_))
   expect covered.map(card => "{card.person.name} {card.limit}") == ["Helena Voss 30000.00"]
 }

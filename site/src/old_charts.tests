@@ -1,6 +1,6 @@
 // A chart from before there were working days opens as it always did.
 import test_tabs { css, open_blank_tab }
-import ./page_helpers { ask_as, chart_in, open_chart, slip, trail }
+import ./page_helpers { ask_as, chart_in, open_chart, save_elsewhere, slip, trail }
 import ./weekdays { Weekday }
 
 with test_tabs
@@ -50,7 +50,7 @@ const old_sample = [
 test "the old sample still works on Saturdays, whether it was saved or downloaded" {
   tab = open_blank_tab()
   is_saved = each(false, true)
-  if is_saved { tab.store(:local, "organization", "\{\"org\":{old_sample}}") }
+  if is_saved { save_elsewhere(tab, "\{\"org\":{old_sample}}") }
   tab.visit("/")
   if not is_saved { open_chart(tab, old_sample.bytes) }
 

@@ -34,21 +34,60 @@ pub fn suggestion(tab: BrowserTab) -> Text {
   tab.texts(css(".slip > .suggestion:last-child p")).join("")
 }
 
-// The cells of someone's row in Everyone: that day, their limit, their signer and their stuck days.
-pub fn row_of(tab: BrowserTab, name: Str) -> List<Text> {
-  row = tab.texts(css("tbody b")).find_where(it => it == name) else panic("everyone has a row")
-  tab.texts(css("tbody td:not(:first-child)"))[4 * row..4 * row + 4]
+pub fn complaint(tab: BrowserTab) -> Text { tab.texts(css("dialog [role=alert]")).join("") }
+
+// A row of Everyone, as it reads.
+pub data ShownRow { name: Text, that_day: Text, limit: Text, signer: Text, stuck: Text }
+
+pub fn rows_in(tab: BrowserTab) -> List<ShownRow> {
+  (names, cells) = (tab.texts(css("tbody b")), tab.texts(css("tbody td:not(:first-child)")))
+  List.filled_by(names.size, at => {
+    [that_day, limit, signer, stuck] = cells[4 * at..4 * at + 4] else panic("that's four cells")
+    ShownRow { name: names[at], that_day, limit, signer, stuck }
+  })
 }
+
+pub fn row_of(tab: BrowserTab, name: Str) -> ShownRow {
+  rows_in(tab).first_where(row => row.name == name) else panic("everyone has a row")
+}
+
+// The keys and the text's shape are spelled out here, and not taken from the page's code, since
+// people's browsers already hold them.
+pub const chart_key = "organization"
+pub const requester_key = "requester"
 
 pub fn as_saved(org: Org) -> Text { "\{\"org\":{json.encode(org)}}" }
 
+pub fn saved_text(tab: BrowserTab) -> Text? { tab.stored(:local, chart_key) }
+
+// This saves as another tab would. A tab that's frozen doesn't hear of it.
+pub fn save_elsewhere(tab: BrowserTab, text: Str, is_heard: Bool = true) {
+  tab.store(:local, chart_key, text, is_heard: is_heard)
+}
+
+pub fn store_request(tab: BrowserTab, org: Org, requester: Id) {
+  save_elsewhere(tab, as_saved(org))
+  tab.store(:local, requester_key, "{requester}")
+}
+
 pub fn open_on(org: Org, requester: Id) -> BrowserTab {
   tab = open_blank_tab()
-  tab.store(:local, "organization", as_saved(org))
-  tab.store(:local, "requester", "{requester}")
+  store_request(tab, org, requester)
   tab.visit("/")
   tab
 }
+
+// The cards would otherwise still be gliding to their places when they're measured.
+pub fn open_at(size: (Int, Int)) -> BrowserTab {
+  tab = open_blank_tab()
+  tab.set_reduced_motion(true)
+  tab.resize(size.0, size.1)
+  tab.visit("/")
+  tab
+}
+
+// The button that edits Helena's handoff in the sample.
+pub const capped_handoff = "Edit Ingrid Solberg, Mar 20 – Mar 23, up to $30,000"
 
 pub fn open_form(name: Str, button: Str) -> BrowserTab {
   tab = open_tab("/")

@@ -1,16 +1,12 @@
 import test_tabs { BrowserTab, css, open_tab }
 import ./helpers { dev, small_org }
 import ./org { Org }
-import ./page_helpers { add_report, center_on, open_form, open_on, people_in, signature, type_days }
+import ./page_helpers {
+  add_report, center_on, open_form, open_on, people_in, revise, save_elsewhere, signature,
+  type_days,
+}
 
 with test_tabs
-
-fn set_limit(tab: BrowserTab, name: Str, limit: Str) {
-  center_on(tab, name)
-  tab.click("Edit")
-  tab.type("Spending limit", limit)
-  tab.click("Save")
-}
 
 fn dismiss(tab: BrowserTab, name: Str) {
   center_on(tab, name)
@@ -20,7 +16,7 @@ fn dismiss(tab: BrowserTab, name: Str) {
 
 test "an edit changes the answer, can be undone and redone, and outlasts a reload" {
   tab = open_tab("/")
-  set_limit(tab, "Tomás", "2000")
+  revise(tab, "Tomás", "Spending limit", "2000")
   expect signature(tab) == "Marcus Bell" and tab.is_visible("May approve up to $2,000")
   tab.click("Undo")
   expect signature(tab) == "Wen Zhao" and tab.is_disabled("Undo")
@@ -169,11 +165,7 @@ test "a removal is refused if the reports would no longer go where its question 
 
 test "a saved chart that breaks the rules is set aside, and the page says so" {
   tab = open_tab("/")
-  tab.store(
-    :local,
-    "organization",
-    `{"org":{"people":[{"id":1,"name":"Ann","manager":1,"limit":5}]}}`,
-  )
+  save_elsewhere(tab, `{"org":{"people":[{"id":1,"name":"Ann","manager":1,"limit":5}]}}`)
   tab.reload()
   expect tab.has_text(css(".alert"), "couldn’t be read") and signature(tab) == "Wen Zhao"
 }

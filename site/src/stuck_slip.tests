@@ -1,19 +1,14 @@
 // The stand-in that a stuck slip suggests, as the whole page shows it.
 import test_tabs { BrowserTab, css, open_tab }
-import ./helpers { hand_to, march }
+import ./helpers { hand_to, march, noor, priya, tomas }
 import ./org { Details }
 import ./page_helpers {
-  as_saved, ask_as, center_on, chart_in, go_to, open_form, people_in, revise, signature, slip,
-  suggestion, trail, type_days,
+  as_saved, ask_as, center_on, chart_in, go_to, open_form, people_in, revise, save_elsewhere,
+  saved_text, signature, slip, suggestion, trail, type_days,
 }
 import ./sample
 
 with test_tabs
-
-// These are both ids and positions in the sample.
-const priya = 3
-const tomas = 5
-const noor = 9
 
 const set_up = "Set up this handoff"
 const tomas_for_priya = "Tomás Reyes could sign it for Priya Raman"
@@ -105,7 +100,7 @@ test "the button opens the handoff form filled in, and Cancel changes nothing" {
   tab = open_stuck()
   tab.click(set_up)
   expect form(tab) == offered_form and tab.value("Who stands in") == "{tomas}"
-  expect tab.stored(:local, "organization") is none
+  expect saved_text(tab) is none
   tab.type("Cap", "100")
   tab.click("Cancel")
   expect tab.is_disabled("Undo") and chart_in(tab) == sample.company(march(1))
@@ -208,9 +203,9 @@ test "the form is refused if another tab has renamed, removed or covered its per
     :covered => :handoff(none, hand_to(noor, 18, 18))
   })
 
-  tab.store(:local, "organization", as_saved(org))
+  save_elsewhere(tab, as_saved(org))
   tab.click("Save")
-  expect tab.is_visible(clash.complaint) and tab.stored(:local, "organization") == as_saved(org)
+  expect tab.is_visible(clash.complaint) and saved_text(tab) == as_saved(org)
 }
 
 test "the suggestion and its form fit a phone" {

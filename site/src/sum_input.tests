@@ -1,9 +1,7 @@
 import test_tabs { css, open_blank_tab, open_tab }
-import ./page_helpers { open_form, signature }
+import ./page_helpers { capped_handoff, open_form, signature }
 
 with test_tabs
-
-const capped_handoff = "Edit Ingrid Solberg, Mar 20 – Mar 23, up to $30,000"
 
 test "the amount may have one dollar sign, but not two" {
   tab = open_tab("/")

@@ -2,7 +2,7 @@
 import messages
 import test_tabs { BrowserTab, css, open_tab }
 import ./org { Org }
-import ./page_helpers { add_report, ask_as, open_on, signature }
+import ./page_helpers { add_report, ask_as, open_on, requester_key, signature }
 import ./people { Person }
 import ./person_picker { meant_by }
 
@@ -73,7 +73,8 @@ table Spelling | written: Str | plain: Str {
 
 data Colleague { name: Spelling, is_pilot: Bool }
 
-// The ticket's rule, in which a colleague's id is their place in the list.
+// A plain model of who's meant: the only colleague with that whole name, or else the only one whose
+// name or title contains it. A colleague's id is their place in the list.
 fn plainly_meant(colleagues: [Colleague], typed: Spelling) -> Int? {
   ids = List.filled_by(colleagues.size, id => id)
   if ids.filter(id => colleagues[id].name.plain == typed.plain) is [named] { return named }
@@ -121,7 +122,7 @@ test "whatever is typed, and however the field is left, the name is taken or the
     meant = plainly_meant(colleagues, typed)
     asker = meant else asker
     name = names[asker].written.trim()
-    expect tab.stored(:local, "requester") == "{asker}" and slip_is_for(tab) == "for {name}"
+    expect tab.stored(:local, requester_key) == "{asker}" and slip_is_for(tab) == "for {name}"
     refusal = "“{typed.written.trim()}” wasn’t taken. {name} is still asking."
     expect message(tab) == (if meant is none { refusal } else { "" })
   }

@@ -1,15 +1,17 @@
 // The chart that the page last couldn't read can be downloaded, and once mended it opens as it was.
 import test_tabs { BrowserTab, css, open_blank_tab, open_tab }
 import ./helpers { small_org }
-import ./page_helpers { add_report, as_saved, chart_in, choose, open_chart }
+import ./page_helpers {
+  add_report, as_saved, chart_in, chart_key, choose, open_chart, save_elsewhere, saved_text,
+}
 import ./schedule { monday_to_friday }
 
 with test_tabs
 
 // Cuts the last "}" off what the browser has saved.
 fn damage(tab: BrowserTab) {
-  saved = tab.stored(:local, "organization") else panic("a chart has been saved")
-  tab.store(:local, "organization", saved[..saved.size - 1], is_heard: false)
+  saved = saved_text(tab) else panic("a chart has been saved")
+  save_elsewhere(tab, saved[..saved.size - 1], is_heard: false)
   tab.reload()
 }
 
@@ -111,12 +113,13 @@ fn live_through(events: [Event]) {
   for at, event in events {
     match event {
       :damaged_and_reloaded(mark) | :damaged_elsewhere(mark) => {
-        latest = "\{{mark}"
-        tab.store(:local, "organization", latest, is_heard: event is :damaged_elsewhere(_))
+        damaged = "\{{mark}"
+        latest = damaged
+        save_elsewhere(tab, damaged, is_heard: event is :damaged_elsewhere(_))
         if event is :damaged_and_reloaded(_) { tab.reload() }
         expect tab.has_text(css("body"), "couldn’t be read")
       }
-      :mended_in_storage => tab.store(:local, "organization", as_saved(small_org()))
+      :mended_in_storage => save_elsewhere(tab, as_saved(small_org()))
       :edit_made | :edit_with_no_room => {
         tab.set_storage_full(event == :edit_with_no_room)
         add_report(tab, "P{at}")
@@ -152,9 +155,9 @@ test "the download is the latest of more than ten" {
 
 test "the download is the latest of the copies that are already in the browser" {
   tab = open_blank_tab()
-  tab.store(:local, "organization", as_saved(small_org()))
-  tab.store(:local, "organization.unread", "\{1")
-  tab.store(:local, "organization.unread.2", "\{2")
+  save_elsewhere(tab, as_saved(small_org()))
+  tab.store(:local, "{chart_key}.unread", "\{1")
+  tab.store(:local, "{chart_key}.unread.2", "\{2")
   tab.visit("/")
   expect unreadable_download(tab) == "\{2"
 }

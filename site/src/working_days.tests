@@ -1,7 +1,10 @@
 import test_tabs { BrowserTab, css, open_tab }
 import ./helpers { holiday, march }
 import ./org { Org }
-import ./page_helpers { as_saved, chart_in, go_to, open_chart, row_of, slip, type_days }
+import ./page_helpers {
+  as_saved, chart_in, complaint, go_to, open_chart, row_of, save_elsewhere, saved_text, slip,
+  type_days,
+}
 import ./sample
 import ./schedule { Schedule, monday_to_friday }
 
@@ -23,8 +26,6 @@ fn save_holiday(tab: BrowserTab, name: Str, first: Int, last: Int) {
   tab.click("Save")
 }
 
-fn complaint(tab: BrowserTab) -> Text { tab.texts(css("dialog [role=alert]")).join("") }
-
 fn sample_with(holidays: List<Holiday>) -> Org {
   Org.of(sample.company(march(1)).people, schedule: Schedule { week: monday_to_friday, holidays })
 }
@@ -35,7 +36,7 @@ test "a new holiday lengthens the wait, and refused changes leave it one Undo aw
   go_to(tab, 18)
   expect slip(tab).ends_with("It has to wait 11 days. | Priya Raman can sign then. | Go to Mar 29")
   tab.click("Everyone")
-  expect row_of(tab, "Ingrid Solberg")[3] == "3"
+  expect row_of(tab, "Ingrid Solberg").stuck == "3"
 
   tab.click("Add a holiday")
   save_holiday(tab, "Fair", 25, 25)
@@ -139,8 +140,8 @@ test "a holiday isn't deleted if this tab has missed a change to it" {
   tab = open_tab("/")
   tab.click("Working days")
   moved = sample_with([holiday(26, 29, name: "Founders’ Day")])
-  tab.store(:local, "organization", as_saved(moved), is_heard: false)
+  save_elsewhere(tab, as_saved(moved), is_heard: false)
   tab.click(delete_founders_day)
   expect tab.has_text(css(".toast"), "This has changed")
-  expect tab.stored(:local, "organization") == as_saved(moved)
+  expect saved_text(tab) == as_saved(moved)
 }
