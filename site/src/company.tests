@@ -161,19 +161,6 @@ test "the warning shows just while the chart differs from the saved one, whichev
   }
 }
 
-test "a saved chart that can't be read can be downloaded, whatever has replaced it since" {
-  set_time_limit(120s)
-  sound = as_saved(small_org())
-  damaged: Text = each(sound.replace("Cleo", ""), sound.replace("]", ""))
-  tab = open_tab("/")
-  save_elsewhere(tab, damaged)
-  if each(false, true) { choose(tab, "Start your own chart") }
-  if each(false, true) { add_report(tab, "Ola") }
-  if each(false, true) { tab.reload() }
-  choose(tab, "Download the unreadable chart")
-  expect tab.downloads()[0].text() == damaged
-}
-
 test "whatever the browser is given to save opens from a file" (desks: [Desk; 5], rota: Rota) {
   chart = model.org_of(desks, rota: rota)
   untouched = each(small_org(), chart)

@@ -1,10 +1,7 @@
 import test_tabs { BrowserTab, css, open_tab }
 import ./helpers { dev, small_org }
 import ./org { Org }
-import ./page_helpers {
-  add_report, center_on, open_form, open_on, people_in, revise, save_elsewhere, signature,
-  type_days,
-}
+import ./page_helpers { add_report, center_on, open_form, open_on, people_in, revise, signature, type_days }
 
 with test_tabs
 
@@ -161,11 +158,4 @@ test "a removal is refused if the reports would no longer go where its question 
   expect left.has_text(css("dialog"), "will move to Marcus Bell")
   left.click("Remove them")
   expect people_in(right) == before and left.has_text(css(".toast"), "nobody was removed")
-}
-
-test "a saved chart that breaks the rules is set aside, and the page says so" {
-  tab = open_tab("/")
-  save_elsewhere(tab, `{"org":{"people":[{"id":1,"name":"Ann","manager":1,"limit":5}]}}`)
-  tab.reload()
-  expect tab.has_text(css(".alert"), "couldn’t be read") and signature(tab) == "Wen Zhao"
 }

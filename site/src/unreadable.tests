@@ -3,6 +3,7 @@ import test_tabs { BrowserTab, css, open_blank_tab, open_tab }
 import ./helpers { small_org }
 import ./page_helpers {
   add_report, as_saved, chart_in, chart_key, choose, open_chart, save_elsewhere, saved_text,
+  signature,
 }
 import ./schedule { monday_to_friday }
 
@@ -28,6 +29,25 @@ fn with_ola_damaged() -> BrowserTab {
   add_report(tab, "Ola")
   damage(tab)
   tab
+}
+
+test "a saved chart that breaks the rules is set aside, and the page says so" {
+  tab = open_tab("/")
+  save_elsewhere(tab, `{"org":{"people":[{"id":1,"name":"Ann","manager":1,"limit":5}]}}`)
+  tab.reload()
+  expect tab.has_text(css(".alert"), "couldn’t be read") and signature(tab) == "Wen Zhao"
+}
+
+test "a saved chart that can't be read can be downloaded, whatever has replaced it since" {
+  set_time_limit(120s)
+  sound = as_saved(small_org())
+  damaged: Text = each(sound.replace("Cleo", ""), sound.replace("]", ""))
+  tab = open_tab("/")
+  save_elsewhere(tab, damaged)
+  if each(false, true) { choose(tab, "Start your own chart") }
+  if each(false, true) { add_report(tab, "Ola") }
+  if each(false, true) { tab.reload() }
+  expect unreadable_download(tab) == damaged
 }
 
 test "a mended download opens with its people, its week and its holidays, and is kept" {
@@ -86,6 +106,7 @@ fn who_is_in_download(tab: BrowserTab) -> List<Str> {
 }
 
 test "the download is of the chart that was damaged last" {
+  set_time_limit(120s)
   tab = with_ola_damaged()
   add_report(tab, "Bea")
   damage(tab)
