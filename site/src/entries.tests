@@ -1,5 +1,7 @@
 import test_tabs { BrowserTab, css, open_tab }
-import ./page_helpers { capped_handoff, center_on, go_to, open_form, signature, type_days }
+import ./page_helpers {
+  capped_handoff, center_on, complaint, go_to, open_form, signature, type_days,
+}
 
 with test_tabs
 
@@ -63,6 +65,17 @@ test "a form says what's wrong, and keeps what was typed" {
   expect tab.has_text(css(".effect"), "wouldn’t be used")
   tab.click("Save")
   expect tab.is_visible("Mar 24 – Mar 25, up to $4,000")
+}
+
+test "a dotted line needs a lead and a project of its own, and a complaint goes at the next edit" {
+  tab = open_form("Sam", "Add a dotted line")
+  tab.type("Project", "lighthouse")
+  tab.click("Save")
+  expect complaint(tab) == "Choose who leads the project."
+  tab.type("Who leads it", "Grace Kim, Controller")
+  expect complaint(tab) == ""
+  tab.click("Save")
+  expect complaint(tab) == "A person can have only one dotted line for each project."
 }
 
 test "a cap that can't be read isn't saved as no cap" {

@@ -1,7 +1,7 @@
 import test_tabs { BrowserTab, becomes_true, css, open_tab, wait }
 import ./helpers { away }
 import ./org { Org }
-import ./page_helpers { as_saved, go_to, open_on, rows_in, save_elsewhere, signature }
+import ./page_helpers { as_saved, go_to, open_on, row_of, rows_in, save_elsewhere, signature }
 import ./people { Limit, Person }
 
 with test_tabs
@@ -28,6 +28,21 @@ test "a row leads to its person in the chart, and so does a name in the trail" {
   tab.click("Everyone")
   tab.click(css(".trail .who", text: "Priya Raman"))
   expect tab.is_visible("Around Priya Raman on Mar 1")
+}
+
+test "the chosen order outlasts a new amount, and a blank one asks for an amount" {
+  tab = open_tab("/")
+  tab.click("Everyone")
+  tab.click("Own limit")
+  order = rows_in(tab).map(row => row.name)
+  expect order[2] == "Felix Novak" and order.last() == "Helena Voss"
+
+  tab.type("Amount", "4000")
+  expect rows_in(tab).map(row => row.name) == order
+  row = row_of(tab, "Sam Okafor")
+  expect row.signer == "Marcus Bell" and row.stuck == "3"
+  tab.type("Amount", "")
+  expect tab.is_visible("Enter an amount and a date to see who would sign for each person.")
 }
 
 // Top manages Mid, who is away on Mar 2 and manages everyone else.

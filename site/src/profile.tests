@@ -1,7 +1,9 @@
 import test_tabs { BrowserTab, css, open_tab }
 import ./helpers { dev, small_org }
 import ./org { Org }
-import ./page_helpers { add_report, center_on, open_form, open_on, people_in, revise, signature, type_days }
+import ./page_helpers {
+  add_report, ask_as, center_on, open_form, open_on, people_in, revise, signature, type_days,
+}
 
 with test_tabs
 
@@ -81,6 +83,25 @@ test "removing a manager moves her reports up" {
   expect tab.has_text(css("dialog"), "Their 2 reports will move to Marcus Bell.")
   tab.click("Remove them")
   expect tab.texts(css(".trail .who")) == ["Marcus Bell"]
+}
+
+test "removing the person at the top leaves her reports with no manager" {
+  tab = open_form("Helena", "Remove")
+  expect tab.has_text(css("dialog"), "Their 2 reports will have no manager.")
+  tab.click("Remove them")
+  expect tab.is_visible("for Sam Okafor") and signature(tab) == "Wen Zhao"
+  tab.type("Amount", "30000")
+  expect tab.is_visible("Waiting won’t help. The highest limit among the approvers is $25,000.")
+}
+
+test "a removed requester's request is the first person's, until Undo brings her back" {
+  tab = open_tab("/")
+  ask_as(tab, "Priya", 1)
+  dismiss(tab, "Priya")
+  expect tab.is_visible("for Helena Voss") and tab.texts(css(".stamp")) == ["Stuck"]
+  expect tab.is_visible("Around Marcus Bell on Mar 1")
+  tab.click("Undo")
+  expect tab.is_visible("for Priya Raman") and signature(tab) == "Marcus Bell"
 }
 
 test "nobody is removed if the question is canceled" {

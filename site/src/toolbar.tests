@@ -1,6 +1,7 @@
 import test_tabs { css, open_tab, wait }
 import time
-import ./page_helpers { choose, open_chart, signature }
+import ./helpers { march }
+import ./page_helpers { add_report, chart_in, choose, open_chart, people_in, signature }
 
 with test_tabs
 
@@ -44,6 +45,34 @@ test "a bad file is refused with a reason, and changes nothing" {
   tab = open_tab("/")
   open_chart(tab, text.bytes)
   expect tab.has_text(css(".toast"), why) and signature(tab) == "Wen Zhao"
+}
+
+test "a file's first person with a manager is asking, or else its first person" {
+  ann_and_bo = `{"id":1,"name":"Ann","limit":5000},{"id":2,"name":"Bo","limit":0}`
+  cy = `{"id":3,"name":"Cy","limit":0,"manager":1}`
+  tab = open_tab("/")
+  open_chart(tab, "\{\"people\":[{ann_and_bo},{cy}]}".bytes)
+  expect tab.is_visible("for Cy") and signature(tab) == "Ann"
+
+  open_chart(tab, "\{\"people\":[{ann_and_bo}]}".bytes)
+  tab.click("Replace")
+  expect tab.is_visible("for Ann")
+  expect tab.is_visible("There’s no manager to ask, and nobody approves their own request.")
+}
+
+test "a file that isn't text is refused, and an empty object opens as the sample" {
+  tab = open_tab("/")
+  open_chart(tab, [255, 254, 0, 200])
+  expect tab.has_text(css(".toast"), "It isn’t text.") and signature(tab) == "Wen Zhao"
+
+  add_report(tab, "Ola")
+  edited = people_in(tab)
+  open_chart(tab, `{}`.bytes)
+  tab.click("Replace")
+  expect chart_in(tab) == sample.company(march(1)) and tab.is_visible("Try a case")
+  expect tab.is_visible("for Ingrid Solberg") and signature(tab) == "Helena Voss"
+  tab.click("Undo")
+  expect edited.size == 13 and people_in(tab) == edited
 }
 
 test "someone's own chart is replaced only if they agree, and Undo brings it back" {

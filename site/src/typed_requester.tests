@@ -38,6 +38,20 @@ test "any other text isn't taken, and a message says who's still asking" {
   expect message(tab) == "“{typed}” wasn’t taken. Sam Okafor is still asking."
 }
 
+test "Enter leaves an unknown name in the field, Tab points it out, and a case clears that" {
+  tab = open_tab("/")
+  tab.type("Who’s asking", "Zed")
+  expect tab.is_visible("Nobody has that name or title.")
+  tab.press("enter")
+  expect tab.value("Who’s asking") == "Zed" and message(tab) == ""
+  tab.press("tab")
+  expect message(tab) == "“Zed” wasn’t taken. Sam Okafor is still asking."
+
+  tab.click("A borrowed limit")
+  expect message(tab) == "" and signature(tab) == "Marcus Bell"
+  expect tab.texts(css(".slip header p")) == ["$7,500", "for Sam Okafor", "Friday, March 12, 2027"]
+}
+
 test "tabbing through the field says nothing" {
   tab = open_tab("/")
   if each(false, true) { tab_out_of(tab, "Zed") }

@@ -60,6 +60,14 @@ test "a holiday needs a name, and dates that are in order" {
   expect complaint(tab) == bad_dates
 }
 
+test "the complaint about a holiday's name goes as soon as one is typed" {
+  tab = open_schedule("Add a holiday")
+  tab.click("Save")
+  expect complaint(tab) == "A holiday needs a name."
+  tab.type("Name", "F")
+  expect complaint(tab) == ""
+}
+
 test "changing one field of a holiday keeps the others, and the rest of the chart" {
   tab = open_schedule(edit_founders_day)
   (field, typed, now) = each(
