@@ -7,8 +7,8 @@ import ./attempts { Attempt, Request }
 import ./company
 import ./coverage { next_chance, signer_on }
 import ./entry_forms { HandoffForm }
+import ./names { by_name }
 import ./people { Id }
-import ./person_picker { by_name }
 import ./steps { Step, why_waiting_fails }
 import ./suggestions { Suggestion, suggest }
 import ./weekdays { weekday_of }

@@ -4,8 +4,9 @@ import time { Date }
 import unicode
 import ./attempts { Amount, Request }
 import ./company
+import ./names { meant_by }
 import ./people { Id }
-import ./person_picker { PersonPicker, meant_by }
+import ./person_picker { PersonPicker }
 import ./routing { Trail, route }
 import ./sample { Story }
 import ./steps { Step, steps_of }

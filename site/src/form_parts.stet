@@ -2,9 +2,9 @@
 import time { Date }
 import widgets/dialog { AlertDialog }
 import ./company
+import ./names { by_name }
 import ./org { Change }
 import ./people { Id, Limit, Person, Span }
-import ./person_picker { by_name }
 import ./problems { Problem }
 import ./sum_input { SumInput, sum_in }
 import ./weekdays { Weekday }

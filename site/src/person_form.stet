@@ -2,9 +2,9 @@ import unicode
 import ./asking
 import ./company
 import ./form_parts { ChangeDialog, PersonSelect, Proposal, SumField, WeekdayBoxes, limit_in }
+import ./names { all_named }
 import ./org { Details }
 import ./people { Id, Person }
-import ./person_picker { plain_spelling }
 import ./weekdays { Weekday }
 
 // Edits `existing`, or else adds someone. The form starts out with them reporting to `under`.
@@ -62,8 +62,7 @@ pub view PersonForm(existing: Person?, under: Id?, above: Id? = none, on.close) 
 
 // People may share a name, so this only warns.
 view Namesakes(name: Str, id: Id) {
-  live typed = plain_spelling(name)
-  live others = company.org.people.filter(it => it.id != id and plain_spelling(it.name) == @typed)
+  live others = all_named(company.org.people, name).filter(it => it.id != id)
 
   for other in @others {
     <p class="alert warning namesake" role="status">{already_here(other)}</p>

@@ -1,39 +1,8 @@
 import avatar { Avatar }
-import locale
-import text_search
-import unicode
 import widgets/combobox
 import ./company
+import ./names { matching }
 import ./people { Id, Person }
-
-const most_matches = 100
-
-pub fn by_name(take people: List<Person>) -> List<Person> {
-  locale.sort_by(edit people, person => person.name)
-  people
-}
-
-// A name without its case, accents and outer spaces.
-pub fn plain_spelling(name: Str) -> Text { text_search.fold(unicode.name_key(name)) }
-
-fn matching(everyone: [Person], typed: Str) -> List<Person> {
-  query = typed.trim()
-  var found =
-    by_name(everyone.filter(person => text_search.contains("{person.name} {person.title}", query)))
-
-  // A whole name comes first, or a short one could be crowded out by those that contain it.
-  folded = text_search.fold(query)
-  found.sort_by(person => (person.name != query, text_search.fold(person.name) != folded))
-  found.truncate(most_matches)
-  found
-}
-
-// The only person whose whole name this is, or else the only one whom the list shows for it.
-pub fn meant_by(everyone: [Person], typed: Str) -> Id? {
-  spelling = plain_spelling(typed)
-  if everyone.filter(it => plain_spelling(it.name) == spelling) is [named] { return named.id }
-  if matching(everyone, typed) is [listed] { listed.id } else { none }
-}
 
 // Finds someone by their name or title. The field shows `chosen` except while it's being typed in.
 // `on.leave` gets whatever was typed and not picked.

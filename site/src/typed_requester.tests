@@ -1,10 +1,10 @@
 // A name that's typed as the requester is either taken, or the page says that it wasn't.
 import messages
 import test_tabs { BrowserTab, css, open_tab }
+import ./names { meant_by }
 import ./org { Org }
 import ./page_helpers { add_report, ask_as, open_on, requester_key, signature }
 import ./people { Person }
-import ./person_picker { meant_by }
 
 with test_tabs
 

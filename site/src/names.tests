@@ -28,3 +28,9 @@ test "whoever's whole name is typed comes first" (others: List<Name>, wanted: Na
   loosely = text_search.fold(wanted.spelling)
   expect text_search.fold(matching(staff, " {loosely} ")[0].name) == loosely
 }
+
+test "a whole name is taken in a few spellings that the list doesn't find" {
+  (name, typed) = each(("Ann", "\u{a0}Ann"), ("ɫo", "Ɫo"), ("한", "\u{1112}\u{1161}\u{11ab}"))
+  staff = specialists(["Bo", name])
+  expect matching(staff, typed).is_empty() and meant_by(staff, typed) == 1
+}
