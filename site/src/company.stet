@@ -6,7 +6,6 @@ import time { Date }
 import extra/undo { History }
 import ./org { Change, Org, ScheduleChange }
 import ./people { Id }
-import ./problems { Problem }
 import ./sample
 
 const saved_key = "organization"
@@ -92,21 +91,20 @@ task notice_midnight {
 // have at most 15 digits, so that any program can read them from a download.
 pub fn new_id() -> Id { Random.below(1_000_000_000_000_000) }
 
-// Makes all of the changes as one step, or fails with a Problem and makes none.
-pub fn apply(id: Id, changes: [Change]) {
-  edit_latest(it => {
-    for change in changes { it.apply(id, change) }
-  })
-}
+// What one Save or Delete does, and one Undo takes back.
+pub type ChartEdit = record(id: Id, changes: List<Change>) | schedule(ScheduleChange)
 
-pub fn reschedule(change: ScheduleChange) { edit_latest(it => it.reschedule(change)) }
-
-fn edit_latest(change: fn(edit Org) fails Problem) {
+// Makes the whole edit to the latest saved chart, or fails with a Problem and makes none of it.
+pub fn apply(wanted: ChartEdit) {
   untouched = copy @example
   before = @saved.change(it => {
     latest = copy (it.org else untouched)
     var changed = copy latest
-    change(edit changed)
+    match wanted {
+      :record(id, changes) => for change in changes { changed.apply(id, change) }
+      :schedule(change) => changed.reschedule(change)
+    }
+
     it = to_save(changed, untouched)
     latest
   })

@@ -25,13 +25,12 @@ pub view AbsenceForm(person: Person, before: Absence?, on.close) {
     days = span_of(@first, @last) else return :unready(bad_dates)
     var changes: List<Change> = [:absence(before, Absence { days, reason: @reason })]
     if @stand_in is some(id) { changes.push(:handoff(none, Handoff { stand_in: id, days })) }
-    :ready(changes)
+    :ready(:record(person.id, changes))
   }
 
   <ChangeDialog
     heading="Time away for {person.name}"
     person={person}
-    id={person.id}
     proposal={proposal()}
     on.close={on.close()}
   >
@@ -72,13 +71,12 @@ pub view HandoffForm(person: Person, before: Handoff?, offered: Handoff? = none,
       return :unready("Enter a cap of 0 or more, such as 250 or 1200.50, or leave it blank.")
     }
 
-    :ready([:handoff(before, Handoff { stand_in: id, days, cap: @cap })])
+    :ready(:record(person.id, [:handoff(before, Handoff { stand_in: id, days, cap: @cap })]))
   }
 
   <ChangeDialog
     heading="Handoff from {person.name}"
     person={person}
-    id={person.id}
     proposal={proposal()}
     on.close={on.close()}
   >
@@ -125,13 +123,13 @@ pub view DottedLineForm(person: Person, before: DottedLine?, on.close) {
 
   fn proposal() -> Proposal {
     id = @lead else return :unready("Choose who leads the project.")
-    :ready([:dotted_line(before, DottedLine { project: unicode.trim(@project), lead: id })])
+    line = DottedLine { project: unicode.trim(@project), lead: id }
+    :ready(:record(person.id, [:dotted_line(before, line)]))
   }
 
   <ChangeDialog
     heading="Dotted line for {person.name}"
     person={person}
-    id={person.id}
     proposal={proposal()}
     on.close={on.close()}
   >

@@ -1,60 +1,53 @@
 // What the editing dialogs have in common.
 import time { Date }
 import widgets/dialog { AlertDialog }
-import ./company
+import ./company { ChartEdit }
 import ./names { by_name }
-import ./org { Change }
 import ./people { Id, Limit, Person, Span }
 import ./problems { Problem }
 import ./sum_input { SumInput, sum_in }
 import ./weekdays { Weekday }
 
 // What a form would do if it were saved now, or why it can't be.
-pub type Proposal = ready(List<Change>) | unready(Text)
+pub type Proposal = ready(ChartEdit) | unready(Text)
 
-// A form that's opened for `person`. It changes the record `id`, which is theirs or someone new's.
+// Every form is drawn in this, and saved by it. One that's opened for a `person` is refused once
+// they've been renamed or removed.
 pub view ChangeDialog(
   heading: Str,
-  person: Person,
-  id: Id,
+  person: read Person? = none,
   proposal: Proposal,
-  on.saved: Id,
+  on.saved,
   on.close,
   children: view(),
 ) {
   var complaint: Text? = none
-  var opened_for = person.name
+  var opened_for = person?.name
 
   fn save() {
     // Another tab may have opened a chart in which this record's id is someone else's.
-    if company.org.find(person.id)?.name != @opened_for {
+    if person is some(subject) and company.org.find(subject.id)?.name != @opened_for {
       @complaint = Problem.out_of_date.message
       return
     }
 
     match proposal {
       :unready(why) => @complaint = why
-      :ready(changes) => {
-        company.apply(id, changes) catch Problem(problem) {
+      :ready(wanted) => {
+        company.apply(wanted) catch Problem(problem) {
           @complaint = problem.message
           return
         }
 
-        on.saved(id)
+        on.saved()
         on.close()
       }
     }
   }
 
-  <FormDialog heading={heading} complaint={edit @complaint} on.save={save()} on.close={on.close()}>
-    children()
-  </FormDialog>
-}
-
-// A click outside doesn't close this, so a slip of the hand can't lose a half-filled form.
-pub view FormDialog(heading: Str, edit complaint: Text?, on.save, on.close, children: view()) {
+  // A click outside doesn't close this, so a slip of the hand can't lose a half-filled form.
   <AlertDialog aria-label={heading} on.close={on.close()}>
-    <form on.submit={on.save()} on.input={@complaint = none}>
+    <form on.submit={save()} on.input={@complaint = none}>
       <h2>{heading}</h2>
       children()
       if @complaint is some(why) { <p class="alert danger" role="alert">{why}</p> }

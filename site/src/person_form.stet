@@ -28,18 +28,17 @@ pub view PersonForm(existing: Person?, under: Id?, above: Id? = none, on.close) 
       days_off: @days_off,
     }
 
-    if @opened_on is some(before) { return :ready([:revise(before, details)]) }
-    report = above else return :ready([:hire(details)])
-    :ready([:hire(details), :take_on(report)])
+    if @opened_on is some(before) { return :ready(:record(@id, [:revise(before, details)])) }
+    report = above else return :ready(:record(@id, [:hire(details)]))
+    :ready(:record(@id, [:hire(details), :take_on(report)]))
   }
 
   <ChangeDialog
     key={asking.center.id}
     heading={existing.map(person => "Edit {person.name}") else "Add a person"}
     person={asking.center}
-    id={@id}
     proposal={proposal()}
-    on.saved={asking.center_on(value)}
+    on.saved={asking.center_on(@id)}
     on.close={on.close()}
   >
     <label>"Name" <input autofocus autocomplete="off" value={edit @name}/></label>

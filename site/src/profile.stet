@@ -81,7 +81,7 @@ action remove(person: Person) {
     return
   }
 
-  company.apply(person.id, [:remove(person)]) catch problem {
+  company.apply(:record(person.id, [:remove(person)])) catch problem {
     changed = "Their record has changed, so nobody was removed. Look at it again."
     return toasts.show(
       if problem == :out_of_date { changed } else { problem.message },

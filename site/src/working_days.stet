@@ -2,12 +2,10 @@
 import icons { Icon }
 import time { Date }
 import unicode
-import widgets/toasts
 import ./asking
 import ./company
-import ./entries { Entry, Group }
-import ./form_parts { DateFields, FormDialog, WeekdayBoxes, bad_dates, span_of }
-import ./org { ScheduleChange }
+import ./entry_list { Entry, EntryList, NoEntries }
+import ./form_parts { ChangeDialog, DateFields, Proposal, WeekdayBoxes, bad_dates, span_of }
 import ./schedule { Holiday }
 import ./weekdays { Weekday }
 import ./wording { dates, each_week }
@@ -29,17 +27,17 @@ pub view WorkingDays() {
       </header>
       <p>{each_week(@week)}</p>
     </section>
-    <Group heading="Holidays" adds="Add a holiday" on.add={@opened = :holiday(none)}>
-      if @holidays.is_empty() { <li class="muted">"There are none."</li> }
+    <EntryList heading="Holidays" adds="Add a holiday" on.add={@opened = :holiday(none)}>
+      if @holidays.is_empty() { <NoEntries text="There are none."/> }
       for holiday in @holidays key holiday.days.first.day_number() {
         <Entry
           title={holiday.name}
           detail={dates(holiday.days, company.today)}
+          deletion={:schedule(:holiday(holiday, none))}
           on.open={@opened = :holiday(holiday)}
-          on.delete={delete(holiday)}
         />
       }
-    </Group>
+    </EntryList>
   </div>
   match @opened {
     some(:week(before)) => <WeekForm before={before} on.close={@opened = none}/>
@@ -48,58 +46,35 @@ pub view WorkingDays() {
   }
 }
 
-fn delete(holiday: Holiday) {
-  if try_change(:holiday(holiday, none)) is some(why) { toasts.show(why, kind: :error) }
-}
-
-// Makes the change, or else says why it wasn't made.
-fn try_change(change: ScheduleChange) -> Text? {
-  company.reschedule(change) catch problem { return problem.message }
-  none
-}
-
 view WeekForm(before: List<Weekday>, on.close) {
   var week = before
-  var complaint: Text? = none
 
-  fn save() {
-    @complaint = try_change(:week(before, @week))
-    if @complaint is none { on.close() }
-  }
-
-  <FormDialog
+  <ChangeDialog
     heading="Working week"
-    complaint={edit @complaint}
-    on.save={save()}
+    proposal={:ready(:schedule(:week(before, @week)))}
     on.close={on.close()}
   >
     <WeekdayBoxes legend="The company works on" chosen={edit @week}/>
     <p class="muted">"Nobody is asked to sign on the other days."</p>
-  </FormDialog>
+  </ChangeDialog>
 }
 
 view HolidayForm(before: Holiday?, on.close) {
   var name = before?.name else ""
   var first: Date? = before?.days.first else asking.day
   var last: Date? = before?.days.last else asking.day
-  var complaint: Text? = none
 
-  fn save() {
-    @complaint = match span_of(@first, @last) {
-      some(days) => try_change(:holiday(before, Holiday { name: unicode.trim(@name), days }))
-      none => bad_dates
-    }
-
-    if @complaint is none { on.close() }
+  fn proposal() -> Proposal {
+    days = span_of(@first, @last) else return :unready(bad_dates)
+    :ready(:schedule(:holiday(before, Holiday { name: unicode.trim(@name), days })))
   }
 
-  <FormDialog
+  <ChangeDialog
     heading={before.map(holiday => "Edit {holiday.name}") else "Add a holiday"}
-    complaint={edit @complaint}
-    on.save={save()}
+    proposal={proposal()}
     on.close={on.close()}
   >
     <label>"Name" <input autofocus autocomplete="off" value={edit @name}/></label>
     <DateFields first={edit @first} last={edit @last}/>
-  </FormDialog>
+  </ChangeDialog>
 }
