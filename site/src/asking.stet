@@ -3,6 +3,7 @@
 import time { Date }
 import unicode
 import ./attempts { Amount, Request }
+import ./clock
 import ./company
 import ./names { meant_by }
 import ./people { Id }
@@ -18,7 +19,7 @@ var chosen_requester = Storage.get(:local, requester_key)?.to_int() else sample.
 var chosen_center = @chosen_requester
 var chosen_project: Text? = none
 var typed_amount = "{sample.amount}"
-var typed_day: Date? = company.today
+var typed_day: Date? = clock.today
 
 // What was left in "Who’s asking" without naming one person.
 var untaken: Text? = none
@@ -31,7 +32,7 @@ pub live project =
   @requester.dotted_lines.first_where(line => line.project == @chosen_project)?.project
 
 // The chart needs a day to show, even while the date is blank.
-pub live day = @typed_day else company.today
+pub live day = @typed_day else clock.today
 
 live typed_sum = amount_in(@typed_amount)
 
@@ -111,7 +112,7 @@ view Stories() {
   <div class="stories" role="group" aria-label="Examples">
     <span>"Try a case"</span>
     for story in Story.all {
-      wanted = story.request(company.today)
+      wanted = story.request(clock.today)
       <button class="small" aria-pressed={@request == wanted} on.click={fill_in(wanted)}>
         {story.label}
       </button>

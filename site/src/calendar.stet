@@ -4,6 +4,7 @@ import locale
 import time { Date }
 import ./asking
 import ./attempts { Request }
+import ./clock
 import ./company
 import ./coverage { absentees, days_shown, page_with, runs, signer_on, stuck_days }
 import ./people { Id, Person, Span }
@@ -11,8 +12,8 @@ import ./screen
 import ./wording { dates, initials }
 import ./working_days { WorkingDays }
 
-pub live days = page_with(asking.day, company.today)
-pub live period = dates(Span { first: @days[0], last: @days[@days.size - 1] }, company.today)
+pub live days = page_with(asking.day, clock.today)
+pub live period = dates(Span { first: @days[0], last: @days[@days.size - 1] }, clock.today)
 live stuck = asking.request.map(it => stuck_days(company.org, it, @days)) else List<Date>()
 live working = @days.filter(day => not company.org.schedule.is_closed(day))
 
@@ -56,7 +57,7 @@ pub view Calendar() {
           >
             <Icon name={icons.chevron_left}/>
           </button>
-          <button class="ghost small" on.click={asking.pick_day(company.today)}>"Today"</button>
+          <button class="ghost small" on.click={asking.pick_day(clock.today)}>"Today"</button>
           <button
             class="ghost small icon"
             aria-label="Four weeks later"
@@ -104,7 +105,7 @@ view Day(day: Date) {
     class.stuck={@stuck.has(day)}
     aria-label="{locale.date(day, :full)}{remark_on(day)}"
     aria-pressed={day == asking.day}
-    aria-current={if day == company.today { "date" }}
+    aria-current={if day == clock.today { "date" }}
     tabindex={if day == asking.day { 0 } else { -1 }}
     on.click={asking.pick_day(day)}
     on.keydown.left.prevent={step_by(-1)}

@@ -2,6 +2,7 @@ import icons { Icon }
 import page
 import extra/zoomable { Zoom, Zoomable }
 import ./asking
+import ./clock
 import ./company
 import ./drawing { Aim, Canvas, Frame, Journey, Pixels, close_up, frame_of, path_of, step_at }
 import ./layout { Card, Chart, Part, card_height, card_width, chart_around }
@@ -24,7 +25,7 @@ pub view OrgChart() {
   <section id="chart" class="panel chart">
     <div class="screenful" class.phone={screen.is_phone}>
       <header>
-        <h2>"Around {asking.center.name} on {short_date(asking.day, company.today)}"</h2>
+        <h2>"Around {asking.center.name} on {short_date(asking.day, clock.today)}"</h2>
         if asking.center.id != asking.requester.id {
           <button class="ghost" on.click={asking.center_on(asking.requester.id)}>
             <Icon name={icons.locate_fixed}/>"Back to {asking.requester.name}"

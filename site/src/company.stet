@@ -1,19 +1,17 @@
 // The organization that the page is showing, which the browser keeps.
 import json { Json }
-import locale
 import storage
-import time { Date }
 import extra/undo { History }
+import ./clock
 import ./org { Change, Org, ScheduleChange }
 import ./people { Id }
 import ./sample
 
-const saved_key = "organization"
-const unread_key = "{saved_key}.unread"
+pub const saved_key = "organization"
 
 // The untouched sample is saved as none, so that its dates go on following today's.
-data Saved { org: Org? = none }
-Saved is Json
+pub data Saved { org: Org? = none }
+pub Saved is Json
 
 fn to_save(take current: Org, untouched: Org) -> Saved {
   Saved { org: if current == untouched { none } else { current } }
@@ -22,14 +20,13 @@ fn to_save(take current: Org, untouched: Org) -> Saved {
 // Another tab has saved a chart that this one hadn't shown yet.
 pub data Overtaken {}
 
-pub var today = local_today()
 var history = History<Org>.new(max_steps: 100)
 
 // Undo would erase another tab's work, so a change from there ends the history here.
 live saved =
   storage.slot(saved_key, Saved {}, shows_notice: false, on.outside_change: @history.clear())
 
-live example = sample.company(@today)
+live example = sample.company(clock.today)
 
 pub live org = @saved.value.org else @example
 pub live is_sample = @saved.value.org is none
@@ -37,55 +34,6 @@ pub live is_unreadable = @saved.is_unreadable
 pub live is_unsaved = @saved.has_failed
 pub live can_undo = @history.can_undo()
 pub live can_redo = @history.can_redo()
-
-// The saved text that was last found unreadable.
-pub var unread_text: Text? = none
-
-// One unreadable text can follow another, or be saved over before this tab has heard of it.
-live other_tabs = storage.watch(saved_key, on.outside_change: find_unread_text())
-
-task follow_saves {
-  restart on @is_unreadable, @org
-
-  find_unread_text()
-}
-
-// The slot keeps a numbered copy of each unreadable text that it saves over, but none of one that
-// it has had before. So the copy is made here, where it can always go last.
-fn find_unread_text() {
-  last = Storage.keys(:local).filter_map(copy_number).max() else 0
-  kept = Storage.get(:local, copy_key(last))
-  @unread_text = unreadable_now() else kept
-
-  // If there's no room for it, the slot won't save over the text either.
-  if @unread_text != kept { _ = Storage.set(:local, copy_key(last + 1), @unread_text) }
-}
-
-// The slot may not have heard that the text has been replaced, so this tries it again.
-fn unreadable_now() -> Text? {
-  if not @is_unreadable { return none }
-  text = try Storage.get(:local, saved_key)
-  if json.try_decode<Saved>(text) is none { text } else { none }
-}
-
-fn copy_key(number: Int) -> Text {
-  if number == 1 { unread_key } else { "{unread_key}.{number}" }
-}
-
-fn copy_number(key: Str) -> Int? {
-  if key == unread_key { 1 } else { key.strip_prefix("{unread_key}.")?.to_int() }
-}
-
-fn local_today() -> Date {
-  locale.local_date(Clock.now()) else panic("the clock is past the year 9999")
-}
-
-task notice_midnight {
-  loop {
-    await sleep(1m)
-    @today = local_today()
-  }
-}
 
 // The lowest free id may have been someone else's, and a form or a request may still hold it. These
 // have at most 15 digits, so that any program can read them from a download.

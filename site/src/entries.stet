@@ -1,5 +1,6 @@
 // The lists in a person's record.
 import ./attempts { handed_on }
+import ./clock
 import ./company
 import ./entry_forms { AbsenceForm, DottedLineForm, HandoffForm }
 import ./entry_list { Entry, EntryList, NoEntries }
@@ -46,7 +47,7 @@ view Absences(person: Person, on.open: Absence?) {
         key absence.days.first.day_number() {
       <Entry
         title={absence.reason.label}
-        detail={dates(absence.days, company.today)}
+        detail={dates(absence.days, clock.today)}
         deletion={:record(person.id, [:absence(absence, none)])}
         on.open={on.open(absence)}
       />
@@ -63,7 +64,7 @@ view Handoffs(person: Person, on.open: Handoff?) {
       limit = handed_on(person.limit, handoff, stand_in)
       <Entry
         title={stand_in.name}
-        detail="{dates(handoff.days, company.today)}, up to {dollars(limit)}"
+        detail="{dates(handoff.days, clock.today)}, up to {dollars(limit)}"
         deletion={:record(person.id, [:handoff(handoff, none)])}
         on.open={on.open(handoff)}
       />

@@ -5,6 +5,7 @@ import extra/data_table { DataTable, column }
 import ./asking
 import ./attempts { Request }
 import ./calendar
+import ./clock
 import ./company
 import ./coverage { signer_on, stuck_days }
 import ./people { Dollars, Id, Person }
@@ -53,7 +54,7 @@ pub view Everyone(on.pick: Id) {
     if asking.request is some(request) {
       <hgroup>
         <h2>
-          "If each person asked for {dollars(request.amount)} on {short_date(request.day, company.today)}"
+          "If each person asked for {dollars(request.amount)} on {short_date(request.day, clock.today)}"
         </h2>
         <p>
           "It’s charged to their own team. Stuck days are the working days in {calendar.period} when nobody could sign."

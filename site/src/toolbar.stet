@@ -7,11 +7,13 @@ import widgets/menus { Menu, MenuItem }
 import widgets/toasts
 import ./asking
 import ./chart_file
+import ./clock
 import ./company
 import ./org { Org }
 import ./people { Id, Person }
 import ./sample
 import ./schedule { Schedule, monday_to_friday }
+import ./unreadable
 
 pub view Toolbar() {
   <button
@@ -45,13 +47,13 @@ pub view Toolbar() {
   <Menu class="ghost icon" aria-label="More">
     view label() { <Icon name={icons.ellipsis}/> }
     <MenuItem on.click={download()}>"Download this chart"</MenuItem>
-    if company.unread_text is some(text) {
+    if unreadable.latest_text is some(text) {
       <MenuItem on.click={Files.download(File([text], "who-signs-unreadable.txt"))}>
         "Download the unreadable chart"
       </MenuItem>
     }
     <MenuItem on.click={start_afresh()}>"Start your own chart"</MenuItem>
-    <MenuItem on.click={load(sample.company(company.today), sample.requester)}>
+    <MenuItem on.click={load(sample.company(clock.today), sample.requester)}>
       "Bring back the sample"
     </MenuItem>
   </Menu>
@@ -75,7 +77,7 @@ action open_file(file: File) {
   queue if running
 
   text = await Files.read_text(file) else return refuse_file("It isn’t text.")
-  untouched = sample.company(company.today)
+  untouched = sample.company(clock.today)
   opened = chart_file.parse_either(text, untouched) catch bad { return refuse_file(bad.why) }
   asker = opened.people.first_where(person => person.manager is not none) else opened.people[0]
   load(opened, asker.id)

@@ -3,6 +3,7 @@ import icons { Icon }
 import time { Date }
 import unicode
 import ./asking
+import ./clock
 import ./company
 import ./entry_list { Entry, EntryList, NoEntries }
 import ./form_parts { ChangeDialog, DateFields, Proposal, WeekdayBoxes, bad_dates, span_of }
@@ -32,7 +33,7 @@ pub view WorkingDays() {
       for holiday in @holidays key holiday.days.first.day_number() {
         <Entry
           title={holiday.name}
-          detail={dates(holiday.days, company.today)}
+          detail={dates(holiday.days, clock.today)}
           deletion={:schedule(:holiday(holiday, none))}
           on.open={@opened = :holiday(holiday)}
         />
