@@ -11,9 +11,8 @@ import ./person_picker { PersonPicker }
 import ./routing { Trail, route }
 import ./sample { Story }
 import ./steps { Step, steps_of }
+import ./stored { requester_key }
 import ./sum_input { SumInput, sum_in }
-
-const requester_key = "requester"
 
 var chosen_requester = Storage.get(:local, requester_key)?.to_int() else sample.requester
 var chosen_center = @chosen_requester

@@ -1,21 +1,11 @@
-// The organization that the page is showing, which the browser keeps.
-import json { Json }
+// The organization that the page is showing, with its edits and their undoing.
 import storage
 import extra/undo { History }
 import ./clock
 import ./org { Change, Org, ScheduleChange }
 import ./people { Id }
 import ./sample
-
-pub const saved_key = "organization"
-
-// The untouched sample is saved as none, so that its dates go on following today's.
-pub data Saved { org: Org? = none }
-pub Saved is Json
-
-fn to_save(take current: Org, untouched: Org) -> Saved {
-  Saved { org: if current == untouched { none } else { current } }
-}
+import ./stored { Saved }
 
 // Another tab has saved a chart that this one hadn't shown yet.
 pub data Overtaken {}
@@ -23,13 +13,17 @@ pub data Overtaken {}
 var history = History<Org>.new(max_steps: 100)
 
 // Undo would erase another tab's work, so a change from there ends the history here.
-live saved =
-  storage.slot(saved_key, Saved {}, shows_notice: false, on.outside_change: @history.clear())
+live saved = storage.slot(
+  stored.chart_key,
+  Saved<Org> {},
+  shows_notice: false,
+  on.outside_change: @history.clear(),
+)
 
 live example = sample.company(clock.today)
 
-pub live org = @saved.value.org else @example
-pub live is_sample = @saved.value.org is none
+pub live org = stored.from_saved(@saved.value, @example)
+pub live is_sample = stored.is_sample(@saved.value)
 pub live is_unreadable = @saved.is_unreadable
 pub live is_unsaved = @saved.has_failed
 pub live can_undo = @history.can_undo()
@@ -46,14 +40,14 @@ pub type ChartEdit = record(id: Id, changes: List<Change>) | schedule(ScheduleCh
 pub fn apply(wanted: ChartEdit) {
   untouched = copy @example
   before = @saved.change(it => {
-    latest = copy (it.org else untouched)
+    latest = copy stored.from_saved(it, untouched)
     var changed = copy latest
     match wanted {
       :record(id, changes) => for change in changes { changed.apply(id, change) }
       :schedule(change) => changed.reschedule(change)
     }
 
-    it = to_save(changed, untouched)
+    it = stored.to_save(changed, untouched)
     latest
   })
 
@@ -81,7 +75,7 @@ pub fn step_forward() {
 fn replace_shown(other: Org) {
   (shown, untouched) = (copy @org, copy @example)
   @saved.change(it => {
-    if (it.org else untouched) != shown { fail Overtaken {} }
-    it = to_save(other, untouched)
+    if stored.from_saved(it, untouched) != shown { fail Overtaken {} }
+    it = stored.to_save(other, untouched)
   })
 }

@@ -1,9 +1,6 @@
 // Nothing that someone has entered may be lost, whatever another tab or the browser does.
-import json
 import test_tabs { BrowserTab, css, open_tab }
-import ./chart_file
 import ./helpers { ann, helena, march, small_org }
-import ./model { Desk, Rota }
 import ./page_helpers {
   add_report, as_saved, capped_handoff, choose, open_chart, open_on, people_in, save_elsewhere,
   saved_text, type_days,
@@ -159,10 +156,4 @@ test "the warning shows just while the chart differs from the saved one, whichev
     if not is_full { kept = shown }
     expect warns_of_loss(tab) == (kept != shown)
   }
-}
-
-test "whatever the browser is given to save opens from a file" (desks: [Desk; 5], rota: Rota) {
-  chart = model.org_of(desks, rota: rota)
-  untouched = each(small_org(), chart)
-  expect chart_file.parse_either(json.encode(to_save(chart, untouched)), untouched) == chart
 }

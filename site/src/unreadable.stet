@@ -1,7 +1,9 @@
 // Keeps hold of a saved chart that can't be read, so that it can be downloaded and mended.
 import json
 import storage
-import ./company { Saved, saved_key }
+import ./company
+import ./org { Org }
+import ./stored { Saved }
 
 // The saved text that was last found unreadable.
 pub var latest_text: Text? = none
@@ -14,7 +16,7 @@ task follow_saves {
 
 // Nothing reads this, but declaring it starts the watch. `follow_saves` would miss one unreadable
 // text that follows another, or one that's saved over before this tab has heard of it.
-live watch_of_other_tabs = storage.watch(saved_key, on.outside_change: find_latest())
+live watch_of_other_tabs = storage.watch(stored.chart_key, on.outside_change: find_latest())
 
 // The slot keeps a numbered copy of each unreadable text that it saves over, but none of one that
 // it has had before. So the copy is made here, where it can always go last.
@@ -32,14 +34,14 @@ fn find_latest() {
 // The slot may not have heard that the text has been replaced, so this tries it again.
 fn unreadable_now() -> Text? {
   if not company.is_unreadable { return none }
-  text = try Storage.get(:local, saved_key)
-  if json.try_decode<Saved>(text) is none { text } else { none }
+  text = try Storage.get(:local, stored.chart_key)
+  if json.try_decode<Saved<Org>>(text) is none { text } else { none }
 }
 
 // The copies are under "KEY.unread", "KEY.unread.2" and so on. That's how the storage library
 // numbers its own, but it documents only the first. So if unreadable.tests fails with a new Stet,
 // see whether the numbering has changed.
-const first_copy_key = "{saved_key}.unread"
+const first_copy_key = "{stored.chart_key}.unread"
 
 fn copy_key(number: Int) -> Text {
   if number == 1 { first_copy_key } else { "{first_copy_key}.{number}" }
