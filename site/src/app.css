@@ -22,7 +22,8 @@ h1 :global(svg) { width: 1.2em; height: 1.2em; color: var(--pen) }
 /* Edits are made far down the page, so this has to stay in sight. */
 .unsaved { position: sticky; bottom: 0; z-index: 5; margin: 0.75rem 0 0 }
 
-/* Where there's room, the answer stays in sight while the chart is being edited. */
+/* Where there's room, the answer stays in sight while the chart is being edited.
+   screen.stet has this width in pixels, as two_columns_from. Change them together. */
 @media (width >= 72rem) {
   .desk { grid-template: auto auto 1fr / minmax(0, 1fr) 22.5rem; align-items: start }
 
@@ -37,6 +38,7 @@ h1 :global(svg) { width: 1.2em; height: 1.2em; color: var(--pen) }
   }
 }
 
+/* screen.stet has this width in pixels, as narrow_below. Change them together. */
 @media (width < 40rem) {
   .page { padding-inline: 0.75rem }
   .masthead { gap: 0 }

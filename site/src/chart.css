@@ -5,16 +5,11 @@ header button { max-width: 100%; overflow: hidden }
 .alert { margin: 0 1rem }
 .search { flex: 1 1 8rem; max-width: 12rem }
 
-.canvas { container-type: inline-size; background: radial-gradient(var(--border) 1px, transparent 1px) center / 18px 18px }
-
-/* On a phone, the heading and the canvas fit on the screen together, below the masthead. */
+/* On a phone, the heading and the canvas fit on the screen together, below the masthead. A scroll to
+   the chart leaves 4rem for the masthead (style.css's scroll-padding-top), the panel's padding takes
+   0.875rem, and the other 0.375rem covers its border and a small gap at the screen's foot. */
 .screenful { display: flex; flex-direction: column; gap: 0.5rem }
 .phone { max-height: calc(100svh - 5.25rem) }
-.phone .canvas { height: max(26rem, 100vw * var(--height) / var(--width)); min-height: 7rem }
-
-/* The cards are laid out at full size and then shrunk, or a large chart's text would be ragged up close. */
-.phone .fitted { width: calc(1px * var(--width) * var(--fit)); height: calc(1px * var(--height) * var(--fit)) }
-.phone .sheet { container-type: inline-size; width: calc(1px * var(--width)); scale: var(--fit); transform-origin: 0 0 }
 
 .stage { position: relative; width: 100cqw }
 .lines { display: block; width: 100% }

@@ -1,15 +1,12 @@
 import icons { Icon }
-import page
-import extra/zoomable { Zoom, Zoomable }
 import ./asking
 import ./clock
 import ./company
-import ./drawing { Aim, Canvas, Frame, Journey, Pixels, close_up, frame_of, path_of, step_at }
+import ./drawing { Journey, frame_of, path_of, step_at }
 import ./layout { Card, Chart, Part, card_height, card_width, chart_around }
-import ./people { Id }
 import ./person_picker { Nameplate, PersonPicker }
 import ./screen
-import ./steps { Step }
+import ./viewport { Viewport }
 import ./wording { dates, dollars, short_date }
 
 live shown = chart_around(company.org, asking.center, asking.day)
@@ -43,65 +40,10 @@ pub view OrgChart() {
           "To build the chart, add a manager or a report in the record below it."
         </p>
       }
-      <Picture/>
+      <Viewport chart={@shown} frame={@frame}><Stage/></Viewport>
     </div>
     <Legend/>
   </section>
-}
-
-view Picture() {
-  var zoom = Zoom()
-  var canvas: Canvas? = none  // It's only measured on a phone.
-  var is_being_read = false
-  live wanted = cards_to_show(@shown, asking.told, asking.requester.id)
-  live places = @wanted.map(card => (card.x, card.y))
-
-  // The whole chart would be too small to read on a phone, so there it starts close up.
-  live start = @canvas.map(it => zoom_to(close_up(@wanted, it), @frame, it)) else Zoom()
-
-  task aim {
-    restart on asking.center.id, @frame, @places, @canvas
-
-    @zoom = @start
-  }
-
-  task measure {
-    restart on screen.is_phone
-
-    @canvas = none
-    if screen.is_phone {
-      await page.watch_rect("#chart .canvas", box => follow(box else return))
-    }
-  }
-
-  fn follow(box: page.Rect) {
-    now = canvas_of(box) else return
-
-    // Turning the phone moves the chart down or up the page, so this goes after it.
-    if @is_being_read and @canvas is some(before) and before.width != now.width {
-      Window.scroll_to("chart")
-    } else {
-      @is_being_read = box.y < F64(screen.height) / 2.0 < box.y + box.height
-    }
-
-    @canvas = now
-  }
-
-  <div
-    class="canvas"
-    style.--width={@frame.width}
-    style.--height={@frame.height}
-    style.--fit={@canvas.map(it => fit(@frame, it))}
-  >
-    <Zoomable
-      label="Organization chart"
-      fills={screen.is_phone}
-      most={max(8.0, 2.0 * @start.scale)}
-      zoom={edit @zoom}
-    >
-      <div class="fitted"><div class="sheet"><Stage/></div></div>
-    </Zoomable>
-  </div>
 }
 
 view Stage() {
@@ -111,33 +53,6 @@ view Stage() {
     <Lines key="{asking.center.id} {@frame.left} {@frame.top} {@frame.width}"/>
     for at, card in @shown.cards key card_key(@shown, at) { <PersonCard card={card}/> }
   </div>
-}
-
-// The signer's card, and with it the center if that's someone whom the reader has asked to see.
-fn cards_to_show(chart: Chart, steps: [Step], requester: Id) -> List<Card> {
-  signer = chart.cards.first_where(card => step_at(card, steps)?.outcome == :signs) else return []
-  if chart.cards[0].person.id == requester { [signer] } else { [signer, chart.cards[0]] }
-}
-
-fn canvas_of(box: page.Rect) -> Canvas? {
-  Canvas {
-    width: try Pixels.of(try box.width.to_int()),
-    height: try Pixels.of(try box.height.to_int()),
-  }
-}
-
-// How many pixels each of the layout's units has when the whole frame is in the canvas.
-fn fit(whole: Frame, canvas: Canvas) -> F64 {
-  min(F64(canvas.width) / F64(whole.width), F64(canvas.height) / F64(whole.height))
-}
-
-fn zoom_to(aim: Aim, whole: Frame, canvas: Canvas) -> Zoom {
-  (width, height) = (F64(whole.width), F64(whole.height))
-  Zoom(
-    scale: F64(canvas.width) / F64(aim.width) / fit(whole, canvas),
-    x: F64(aim.x - whole.left) / width,
-    y: F64(aim.y - whole.top) / height,
-  )
 }
 
 // A person's card keeps its key when the center changes, so it glides to its new place.

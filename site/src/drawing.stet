@@ -23,38 +23,8 @@ pub fn frame_of(chart: Chart) -> Frame {
   Frame { left, top, width, height }
 }
 
-// The zoom buttons cover this many pixels at the canvas's foot.
-const buttons_height = 44
-
-// The room that a phone has for the chart.
-pub data Canvas { width: Pixels, height: Pixels }
-pub type Pixels = Int where it > buttons_height
-
-// The point to put in the middle of the canvas, and how much of the frame's width to show.
-pub data Aim { x: Int, y: Int, width: Int }
-
-// This aims between the manager and the manager's stand-in, where a request usually goes first. It
-// then moves, and draws back, only as far as it has to for the wanted cards to be in sight.
-pub fn close_up(wanted: [Card], canvas: Canvas) -> Aim {
-  usual = Aim { x: 110, y: -100, width: canvas.width * 6 / 5 }
-  if wanted.is_empty() { return usual }
-
-  (left, across) = extent(wanted.map(card => card.x), card_width, 0)
-  (top, down) = extent(wanted.map(card => card.y), card_height, 0)
-  clear = canvas.height - buttons_height
-  width = max(usual.width, max(across, (down * canvas.width).ceil_div(clear)))
-
-  // These reach from the aim up to the canvas's top, and down to its buttons.
-  above = canvas.height * width / (2 * canvas.width)
-  below = clear * width / canvas.width - above
-  Aim {
-    x: usual.x.clamp(left + across - width.ceil_div(2), left + width / 2),
-    y: usual.y.clamp(top + down - below, top + above),
-    width,
-  }
-}
-
-fn extent(middles: [Int], card_size: Int, least: Int) -> (Int, Int) {
+// Along one axis, where cards with these middles start and how far they reach, with a margin.
+pub fn extent(middles: [Int], card_size: Int, least: Int) -> (Int, Int) {
   (some(low), some(high)) = (middles.min(), middles.max()) else panic("a chart has a center")
   size = max(least, high - low + card_size + 2 * margin)
   ((low + high - size) / 2, size)

@@ -9,7 +9,7 @@ import ./people { Id, Limit, Person, Span }
 pub const card_width = 184
 pub const card_height = 68
 pub const column_width = 224
-const row_height = 100
+pub const row_height = 100
 
 // This is even, so that the line to a second row of reports runs between two cards of the first.
 const reports_in_a_row = 4

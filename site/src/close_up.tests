@@ -14,7 +14,7 @@ test "a close-up has room above the buttons for any two cards that are wanted" (
   org = model.org_of(desks)
   cards = chart_around(org, org.person(center), march(day)).cards
   for card in cards {
-    aim = close_up([card, cards[0]], Canvas { width, height })
+    aim = aim_at([card, cards[0]], Canvas { width, height })
     expect [card, cards[0]].all(it => 2 * (it.x - aim.x).abs() + card_width < aim.width)
     for it in [card, cards[0]] {
       (top, foot) = (it.y - card_height / 2, it.y + card_height / 2)
