@@ -118,7 +118,7 @@ fn Chart.add_stand_ins(edit self, org: Org, at: Size, day: Date, stride: Int) {
 
   // A stranger's request follows the stand-ins to their end, since none of them is its requester,
   // or is below its requester.
-  attempt = ask(org, Request { requester: org.unused_id(), amount: 1, day }, owner.person.id)
+  attempt = ask(org, Request { requester: stranger_to(org), amount: 1, day }, owner.person.id)
   var placed: List<Size> = [at]
   for depth in 1..attempt.stops.size {
     handoff = attempt.stops[depth - 1].person.handoff_on(day) else panic("it was handed on")
@@ -143,6 +143,15 @@ fn Chart.add_stand_ins(edit self, org: Org, at: Size, day: Date, stride: Int) {
   }
 
   if placed.size == 1 and owner.part is not :lead(_) { @add_reserve(org, at, day, stride) }
+}
+
+// An id that nobody in the chart has. It isn't for someone new, who gets `company.new_id()`.
+fn stranger_to(org: Org) -> Id {
+  claim org.find(result) is none
+
+  var id = 1
+  while org.find(id) is not none { id += 1 }
+  id
 }
 
 fn Chart.add_reserve(edit self, org: Org, at: Size, day: Date, stride: Int) {

@@ -50,8 +50,8 @@ test "no two cards overlap, around anyone on any day" {
 
 test "a large team wraps into rows" {
   var org = small_org()
-  for _ in 0..6 {
-    org.apply(org.unused_id(), :hire(Details { name: "New", title: "", manager: mia, limit: 0 }))
+  for id in 7..13 {
+    org.apply(id, :hire(Details { name: "New", title: "", manager: mia, limit: 0 }))
   }
 
   chart = chart_around(org, org.person(mia), march(1))

@@ -3,6 +3,8 @@ import unicode
 import ./people { Id, Person, Span }
 import ./schedule { Schedule }
 
+part proofs/problems
+
 pub table Problem  | message: Str {
   nobody           | "A chart needs at least one person."
   same_id          | "Two people have the same id."
@@ -168,18 +170,6 @@ spec fn climb(managers: Map<Id, Id?>, id: Id, levels: Int) -> Id? {
   climb(managers, try (try managers.get(id)), levels - 1)
 }
 
-proof fn climbs_agree(people: [Person], managers: Map<Id, Id?>, start: Id, levels: Int) {
-  require every id: Id {
-    (managers.get(id) else none) == people.first_where(person => person.id == id)?.manager
-  }
-
-  claim climb(managers, start, levels) == above(people, start, levels)
-
-  if levels > 0 and managers.get(start) is some(some(manager)) {
-    climbs_agree(people, managers, manager, levels - 1)
-  }
-}
-
 // How many managers someone has.
 pub spec fn depth(people: [Person], id: Id) -> Int { depth_within(people, id, people.size) }
 
@@ -189,27 +179,4 @@ spec fn depth_within(people: [Person], id: Id, levels: Int) -> Int {
   if levels <= 0 { return 0 }
   manager = people.first_where(person => person.id == id)?.manager else return 0
   1 + depth_within(people, manager, levels - 1)
-}
-
-// This is why reporting lines have no circles.
-pub proof fn managers_are_higher(people: [Person]) {
-  require is_sound(people)
-
-  claim every person in people {
-    if person.manager is some(manager) { depth(people, manager) < depth(people, person.id) }
-  } by {
-    one_level_up(people, person.id, people.size)
-  }
-}
-
-proof fn one_level_up(people: [Person], id: Id, levels: Int) {
-  require above(people, id, levels) is none
-
-  claim if people.first_where(person => person.id == id)?.manager is some(manager) {
-    depth_within(people, id, levels) == depth_within(people, manager, levels) + 1
-  }
-
-  if levels > 0 and people.first_where(person => person.id == id)?.manager is some(manager) {
-    one_level_up(people, manager, levels - 1)
-  }
 }
