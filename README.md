@@ -1,233 +1,271 @@
 # Who Signs for This
 
-The manager is away, her deputy is too, and a purchase is waiting. This page follows an
-organization's managers, dotted lines and stand-ins to find who can approve a request on a given day.
+The manager is away, her deputy is too, and a purchase is waiting. This web page follows an
+organization's managers, dotted lines and stand-ins to find who can approve a request on a given
+day. It has no server. Your chart is kept in your browser, and nothing is sent anywhere.
 
-- **Ask.** Say who's asking, for how much, and when. The slip names the signer, and the trail
-  explains each desk on the way. A stuck slip suggests a handoff that would get it signed. The sample
-  company has six cases to try.
-- **Look ahead.** The calendar strip names the signer on each day of four weeks, and marks the days
-  that have none. The Everyone tab counts those days for each person. "Working days" sets the
-  company's week and its holidays, and the strip grays the days when it's closed.
-- **Browse and edit.** Choose a card to center the chart on it. That person's record is underneath,
-  with their limit, days off, time away, handoffs and dotted lines. Edits can be undone.
-- **Make it yours.** The ⋯ menu starts a new chart or downloads this one, and the folder opens a
-  download. The chart is kept in your browser, and nothing is sent anywhere.
+## Start it
 
-It's written in Stet, whose pages are experimental, and it has been tried only in Chromium.
+You need Stet, and node 22.15 or later. Run this in the project's folder, and open the address that
+it prints.
 
-    stet run --watch                 # Serves the page on this computer.
+    stet run --watch
+
+To put the page on a host, run `stet release` and copy site/dist there.
+
+## Find a signer
+
+Say who's asking, for how much, and on what date. The slip names the signer, and the trail under it
+explains each desk on the way. The page starts with a sample company, so you can try this on any
+day:
+
+1. Choose "The deputy is away too". Sam Okafor asks for $2,400 on this week's Monday. His manager,
+   Priya, is away, and so is her stand-in, Tomás. Tomás's own stand-in, **Wen Zhao**, signs.
+2. Change the amount to 4000. Wen can borrow only Tomás's limit of $3,000, so the request goes up to
+   Priya's manager, **Marcus Bell**.
+3. Choose "Nobody’s in". The slip is stuck, and suggests that Tomás Reyes could sign it for Priya
+   Raman. Choose "Set up this handoff" and then "Save", and **Tomás Reyes** signs. Undo takes that
+   back.
+
+The calendar names the signer on each day of four weeks, and marks the stuck days, when there's
+none. The Everyone tab counts those days for each person. Choose a card to center the chart on that
+person, and edit their record underneath. "Working days" sets the company's week and holidays.
+
+## Use your own company
+
+The ⋯ menu starts a new chart, or downloads this one. You can also write a chart by hand. Save this
+as chart.json, and open it with the folder button.
+
+```json
+{
+  "people": [
+    {"id": 1, "name": "Ann Lee", "title": "Director", "limit": 20000},
+    {"id": 2, "name": "Bo Chen", "manager": 1, "limit": 5000,
+     "absences": [{"days": {"first": "2027-07-05", "last": "2027-07-16"}, "reason": "vacation"}],
+     "handoffs": [{"stand_in": 4, "cap": 3000,
+                   "days": {"first": "2027-07-05", "last": "2027-07-09"}}]},
+    {"id": 3, "name": "Cy Diaz", "manager": 2, "limit": 0,
+     "dotted_lines": [{"project": "Atlas", "lead": 4}]},
+    {"id": 4, "name": "Dee Park", "manager": 1, "limit": 4000, "days_off": ["friday"]}
+  ],
+  "schedule": {
+    "week": ["monday", "tuesday", "wednesday", "thursday", "friday"],
+    "holidays": [{"name": "New Year", "days": {"first": "2027-12-31", "last": "2028-01-01"}}]
+  }
+}
+```
+
+Have Cy Diaz ask for $2,400 on July 6, 2027, and **Dee Park** signs on behalf of Bo Chen.
+
+Each person needs an `id`, a `name` and a `limit`, and the rest of their fields are optional. A
+`manager`, `stand_in` or `lead` is someone's id. A `reason` is `vacation`, `travel`, `training` or
+`leave`. A chart with no `schedule` works all seven days and has no holidays. A file is refused,
+with the reason, if it has an unknown field or breaks a rule.
+
+## What is proved, and what is only tested
+
+The proofs cover every chart and every request by someone in it, so long as memory doesn't run out.
+None of them covers the screen.
+
+These things are proved:
+
+- The search keeps all the rules under [Who signs](#who-signs), always ends, and never panics. On a
+  working day, it finds nobody only if those rules lead to nobody who can sign.
+- The "highest limit" that's worked out for the slip is the highest among the approvers who don't
+  report to the requester.
+- The calendar's signer for a day is the one that the search finds, and its stuck days are just the
+  working days that have none. The day that's offered is the earliest later one with a signer, and
+  if none is offered, there's none.
+- A suggestion picks the two people that [its rules](#suggested-stand-ins) describe, and a stuck
+  request has one whenever both exist. A signed or closed request has none. The handoff has no cap,
+  and includes the request's day. Saved as suggested, in an unchanged chart, it's accepted and its
+  stand-in signs.
+- The handoff form's check finds that a handoff "wouldn't be used" just when its owner isn't away on
+  any working day within its dates. Any dates that "Add a handoff" fills in are within one absence,
+  overlap none of that person's handoffs, have a working day, and end on or after the request's date.
+- Every chart is [sound](#editing). That's checked on every edit and load. The proof is that no
+  chart skips the check, and that it refuses all unsound charts and no others.
+- An accepted change does just what it says, and leaves the rest of the chart alone. A change is
+  refused just when it would make the chart unsound, or what it edits has changed or gone. The chart
+  then stays as it was. For a removal, "what it edits" is only the leaver's own record.
+
+Everything else is only tested, including these things:
+
+- The page asks about what was typed, and shows what was found. The slip, trail, chart, calendar and
+  table are compared with a plain model, on generated charts of five people.
+- The slip, the trail and a refusal give the right words. The calendar chooses its four weeks, and
+  joins days into bars and gaps.
+- A suggestion chooses among everyone, in the order of the form's list. The dates that it or "Add a
+  handoff" fills in are the whole of the earliest run, whenever there is one.
+- Each form proposes the right change, makes all of it or none, and is refused once its person has
+  been renamed.
+- Names, sums, undo, saving, files, old and unreadable charts, two tabs and phones follow their
+  rules.
+- Someone new doesn't get the id of someone who has gone. Ids are random, so this is only very
+  likely.
+- With 5,000 people, a key shows within half a second, and Everyone within five seconds.
+- Nothing outside the search panics or hangs, and the examples above run as they're shown.
+
+These commands run all the checks. They need Chromium, and take about 20 minutes.
+
     stet prove --thorough
     stet test --thorough --scripts
-    stet release                     # Writes the site to site/dist.
 
 ## Rules
 
-These add to the brief in SPEC.md.
+These include the rules of the brief, SPEC.md. Every run of days includes both its ends.
 
-- **Nobody is asked on a closed day,** which is a holiday or a weekday that the company doesn't work.
-  The slip says "Closed" and names the holiday, or else the weekday. A closed day isn't a stuck day,
-  and two stuck days are one gap if only closed days lie between. The week has at least one working
-  day, each holiday has a name, and no two holidays share a day.
-- **A person is away on their days off,** which are weekdays that they never work, whether they're
-  an approver or a stand-in. A handoff covers the days off within its dates. Where an absence covers
-  the day too, the page gives the absence.
-- **A closed or stuck request is offered the earliest later day with a signer,** however far off,
-  and that signer is named. The wait is in calendar days.
-- **A stuck slip suggests a stand-in** for the first person in the trail who's away with none that
-  day. It's the colleague who's in and has the lowest limit that covers the amount, and a tie goes to
-  the first in the handoff form's list. "Set up this handoff" opens that form, with no cap, and with
-  its usual dates if they include the request's day, or else that day alone. The chart changes only
-  when it's saved.
-- **A suggested handoff gets the request signed,** by the person who was suggested. The other rules
-  still hold, so the requester and their reports are never suggested, or given a stand-in. Nor is a
-  stand-in suggested for someone whose limit in the trail is below the amount: the next person who's
-  away with none is taken instead. So for Sam's $7,500 on the sample's stuck Thursday, it's Wen for
-  Marcus, since Priya has only $5,000 to hand on.
-- **Nobody signs for someone above them.** Anyone who reports to the requester, directly or through
-  others, is passed over, as a stand-in or as a project's lead. A dotted line isn't reporting. Their
-  desk ends that line, whether they're in or away and whatever their limit, and the request goes to
-  the next approver. The trail marks the desk "Requester’s report", and the slip never quotes their
+### Who signs
+
+- The approvers are the lead of the project that's charged, if any, and then the requester's
+  managers from the nearest up. None is asked twice in their own right. So someone with no manager
+  can get a signature only by a dotted line.
+- The first person reached who's in, and whose limit covers the amount, signs.
+- Nobody is asked on a closed day, which is a holiday or a weekday that the company doesn't work.
+- A person is away during an absence, and on their weekly days off, which may be all seven.
+- A handoff applies only between its dates, and only while its owner is away. If stand-ins point at
+  each other, the next approver is asked.
+- A handoff raises nobody's limit. A stand-in gets the lowest of their own limit, the limits of
+  those before them, and any caps. A manager who's reached later in their own right has their full
   limit.
-- **A handoff raises nobody's limit.** A stand-in gets the lowest of their own limit, the limits of
-  those before them in the chain, and any caps. So a stand-in whose own limit is $0 can sign
-  nothing. A manager who's reached later in their own right has their full limit.
-- **A request never passes through its requester** to someone whom they chose. It goes up instead.
-- **A project's lead is asked first,** and only about a request that's charged to the project. After
-  the lead and their stand-ins, the "next manager" is the requester's.
-- **Two people may share a name.** While the name in a person's form is someone else's too, ignoring
-  case, accents and outer spaces, the form says so, with each namesake's title and manager. Save
-  still works.
-- **A name that's typed as the requester is taken, or the page says that it wasn't.** Leaving "Who's
-  asking" takes a person if the text is their whole name and nobody else's, ignoring case, accents
-  and outer spaces, or if the list shows them alone. Any other text gets a message that says who's
-  still asking, until the field is next left or someone is chosen. A blank changes nothing.
+- Nobody approves their own request, even as a stand-in, and nobody signs for someone above them. So
+  a line of stand-ins ends at the requester, and at anyone who reports to them at any depth, whether
+  they're in or away and whatever their limit. The next approver is then asked. That holds for a
+  project's lead too. A dotted line isn't reporting.
 
-Some smaller rules:
+### The slip, the trail and the calendar
 
-- A handoff is used only while its owner is away, and its dates include both ends, as a holiday's
-  do. Its form says that it wouldn't be used just when each of its days is closed or finds its
-  owner in.
-- A new handoff suggests the earliest run of days without a handoff, within one absence, that ends
-  on or after the request's date and isn't all closed days. It gives the whole run, or no dates if
-  there's none.
+- On a closed day the slip says "Closed", and names the holiday, or else the weekday. A closed day
+  isn't stuck, and two stuck days are one gap if only closed days lie between.
+- A closed or stuck request is offered the earliest later day with a signer, however far off, and
+  that signer is named. The wait is in calendar days.
+- The trail marks a report's desk "Requester’s report", and the slip never quotes their limit.
+- Where an absence covers a day off, the page gives the absence.
 - "Who's away" includes days off, and leaves out closed days. The cards and Everyone's "That day"
-  still give each person's own state on a closed day, so someone may be "In" on a Saturday.
-- A person may have all seven days off. The handoff form warns of a stand-in's days off.
-- A chart from before there were working days opens with all seven, no holidays and no days off.
-  The sample and a new chart work Monday to Friday.
-- Sums are in dollars, and a limit is for one request.
-- Every field for a sum accepts one leading "$", and commas between thousands. Cents may follow a
-  comma too, if the browser's language writes them so. Text that isn't a sum stays, marked in red.
-- Someone with no manager can get a signature only by a dotted line, to someone who isn't below them.
+  give each person's own state, so someone may be "In" on a Saturday.
+- While Everyone is being worked out, it shows gray bars, and never an earlier request's rows.
+- A trail that's cut off at the window's foot says that there's more.
+
+### Suggested stand-ins
+
+- A stuck slip suggests a stand-in for the first person in the trail who's away with none, and whose
+  limit there covers the amount. It's the colleague who's in and has the lowest limit that covers
+  the amount. A tie goes to the first in the handoff form's list, which is by name.
+- The requester and their reports are never suggested, or given a stand-in.
+- "Set up this handoff" opens the form with no cap, and with its usual dates if they include the
+  request's day, or else that day alone. The chart changes only at Save, and the suggested person
+  then signs.
+
+### Editing
+
+- A chart is always sound. It has at least one person, each with a name and an id of their own.
+  Reporting lines have no circles, everyone who's named exists, and nobody is their own stand-in or
+  lead. No two of a person's absences, or of their handoffs, overlap, and each of their dotted lines
+  names a different project. The week has a working day, and holidays have names and don't overlap.
+- When someone is removed, their reports move to their manager, and the handoffs and dotted lines to
+  them end.
+- A new handoff's usual dates are the earliest whole run of days without a handoff, within one
+  absence, that ends on or after the request's date and isn't all closed days. They're blank if
+  there's none.
+- The handoff form warns of a stand-in's time away or days off. It says that the handoff wouldn't be
+  used just when each of its days is closed or finds its owner in.
 - A form or a removal is refused if another tab has changed what it edits, or renamed its person,
   since it was opened. Undo, Redo and replacing the chart are refused if this tab has missed a save.
-- A warning stays in sight while the chart can't be saved. A saved chart that can't be read can be
-  downloaded from the ⋯ menu, to mend by hand. The folder button opens it once it's mended, and
-  until then gives the reason that it can't. The download is the chart that was most recently found
-  unreadable, after any edits and reloads. Earlier ones stay in the browser's storage.
+
+### Names and sums
+
+- Names are compared without their case, accents and outer spaces. Two people may share one. A
+  person's form then gives each namesake's title and manager, and Save still works.
+- Leaving "Who's asking" takes a person if the text is their whole name and nobody else's, or if the
+  list shows them alone. A blank changes nothing. Any other text gets a message that says who's
+  still asking, until the field is next left or someone is chosen.
+- Sums are in dollars, and a limit is for one request. A sum may have one leading "$", and commas
+  between thousands. Cents may follow a comma if the browser's language writes them so. Text that
+  isn't a sum stays, marked in red.
+
+### Saving and files
+
+- The sample and a new chart work Monday to Friday. Until the sample is edited, its dates count from
+  this week's Monday, and its cases are offered. It's stored as `{}`, and a file of just `{}` opens
+  as the sample.
+- Once a file is opened, its first person with a manager is asking, or else its first person.
+- A warning stays in sight while the chart can't be saved.
+- The saved chart that was last found unreadable can be downloaded from the ⋯ menu, even after edits
+  and reloads. The folder button opens it once it's mended, and until then says why it can't.
+
+### The chart and phones
+
 - A card with a handoff's dates shows the most that the handoff allows.
-- The sample's dates count from this week's Monday until it's edited. Its cases are offered only
-  until then. An unedited sample is stored only as `{}`, so a browser that had the old one now has
-  the new, and a file of just `{}` opens as the sample.
-- On a phone, whichever way it's held, the chart opens with the signer's card in sight, even if the
+- A window counts as a phone if it's under 640 pixels wide, or under both 1,152 wide and 500 high.
+- On a phone, held either way, the chart opens with the signer's card in sight, even if the
   requester's then isn't. If it's centered on someone else, it draws back to show them and the
   signer. If the phone is turned while the chart is across the middle of its screen, the page stays
-  at the chart. A window counts as a phone if it's under 640 pixels wide, or under both 1,152 wide
-  and 500 high.
-- A trail that's cut off at the window's foot says that there's more.
+  at the chart.
 
 ## Limits
 
-- People with the same name count as two, so someone who's entered twice, in spite of the form's
-  note, can sign for themselves.
-- Cards and lines are marked with the trail only where they show the authority that it used, so a
-  chart that's centered on someone other than the requester may have no marks.
-- A phone shows the signer's card if the chart's heading and buttons leave 112 pixels of the screen
-  below them. That's been tested down to 568 × 320, with names of 60 letters. A chart that's
-  centered on someone else may have no card for the signer, or may draw back too far to read.
-- Escape and a reload drop a form without asking.
-- A browser that crashes can lose the last minute of edits.
-- A removal checks only the leaver's own record for changes, and not who reports or hands off to them.
-- Everyone has been timed with 5,000 people, six to a manager, each with a ten-day absence, in
-  Chromium on a four-core server. Each key showed within 0.15 s, and the table was right 0.7 s after
-  the last key or after opening the tab. With 50 levels of managers, those were 0.2 s and 2.3 s.
-  Meanwhile the table shows gray bars, and never an earlier request's rows.
+Stet's pages are experimental, and this one has been tried only in Chromium.
+
+### In asking
+
+- People with the same name count as two. So a namesake of the requester can be suggested, and
+  someone who's entered twice can sign for themselves. Two spaces inside a name make it another
+  name, of which the form doesn't warn.
+- A suggested handoff's other days may still be stuck.
+- Removing the requester makes it the request of the first person in the chart.
+- "US$2,400" is refused, though the page shows sums so in some browsers, such as British ones.
+
+### In the chart
+
+- If the signer is both a manager and a project's lead, both of their cards are marked "Signs", even
+  for a request that isn't charged to the project. The trail is right.
+- A chart that's centered on someone other than the requester may have none of the trail's marks, or
+  no card for the signer. On a phone it may draw back too far to read.
+- A phone shows the signer's card if the chart's heading and buttons leave 112 pixels below them.
+  That's been tested down to 568 × 320, with names of 60 letters.
+- With 5,000 people, six to a manager, on four cores, a key showed within 0.15 s and Everyone within
+  0.7 s. With 50 levels of managers, those were 0.2 s and 2.3 s.
+
+### In editing and saving
+
+- A form is dropped without asking by Escape or a reload, or if another tab removes the person whose
+  record is open. A browser that crashes can lose the last minute of edits.
 - Undo goes back 100 steps, and is lost at a reload or an edit in another tab.
-
-## The rules, and how they're checked
-
-The proofs assume that memory doesn't run out, and none of them covers the screen. It's only tested
-that the page reads what's typed, and shows what's found.
-
-**Proved of the search,** for every chart and every request by someone in it. The claims are on
-`route`, which the page calls, and its helpers.
-
-- The approvers are the lead of the project that's charged, if any, and then the requester's
-  managers from the nearest up. None is asked twice in their own right.
-- Nobody approves their own request, even as a stand-in.
-- No request is signed by anyone who reports to its requester, at any depth, or on such a person's
-  behalf. Their desk ends that line, and nobody else is passed over as a report.
-- A handoff applies only between its stated dates, and only while its owner is away.
-- A handoff never raises a spending limit. What's signed is within the limit of the signer, the
-  limits of those they stand in for, and every cap between them.
-- If stand-ins point at each other, the next approver is asked.
-- Nobody is asked, and so nobody signs, on a holiday or on a weekday that isn't worked.
-- Nobody signs during an absence, or on their own day off.
-- The first person reached who can sign is the answer. On a working day, it's "nobody" only if no
-  approver can sign, and nor can any stand-in that these rules lead to.
-- The search always ends, and never panics.
-- The "highest limit" that's worked out for the slip is the highest among the approvers who don't
-  report to the requester. Which reason the slip gives is only tested.
-
-**Proved of other days,** in `coverage.stet`, `schedule.stet` and `turns.stet`.
-
-- The calendar's signer for a day is the one that the search finds for the same request on that day,
-  and its stuck days are just the working days that have none. Choosing the four weeks, and joining
-  the days into bars and gaps, are only tested.
-- The day that a closed or stuck request is offered is the earliest later one that has a signer. If
-  none is offered, no later day has one.
-- The handoff form's check finds that a handoff "wouldn't be used" just when its owner isn't away on
-  any working day within its dates.
-
-**Proved of a suggested stand-in,** in `suggestions.stet` and its proofs. It's only tested that the
-page gives it everyone in the chart to choose from, in the order of the handoff form's list.
-
-- If the handoff is saved as it was suggested, and the chart hasn't changed, it's accepted and the
-  suggested person signs that request. Its other days may still be stuck.
-- The requester and their reports are never suggested, or given a stand-in.
-- Among everyone else, the handoff is from the first person in the trail who's away with no stand-in,
-  and whose limit in the trail covers the amount. It's to the person who's in that day and has the
-  lowest limit that covers the amount. A tie goes to the first in the list.
-- A stuck request has a suggestion whenever both of those people exist. A signed or closed one has
-  none.
-- The handoff has no cap, and includes the request's day. Which other days it has is only tested.
-
-**Proved of charts and edits,** in `problems.stet`, `org.stet` and `people.stet`.
-
-- Every chart is sound. It has at least one person, each with a name and an id of their own.
-  Reporting lines have no circles, everyone who's named exists, and nobody is their own stand-in or
-  lead. No two of a person's absences, or of their handoffs, overlap, and each of their dotted lines
-  names a different project. The week has a working day, each holiday has a name, and no two
-  holidays overlap. This is checked at run time, on every edit and load. The proof is that no chart
-  skips the check, and that it refuses all unsound charts and no others. Which message it gives is
-  only tested.
-- An accepted change, to a person, the week or a holiday, does just what it says, and leaves the
-  rest of the chart alone. When someone leaves, their reports move to their manager, and the
-  handoffs and dotted lines to them end.
-- A change is refused just when it would make the chart unsound, or what it edits has changed or
-  gone. The chart then stays as it was. A removal looks only at the leaver's own record, and not at
-  who reports or hands off to them. It's only tested that a form is also refused once its person has
-  been renamed, and that a form with two changes makes both or neither.
-- Any dates that "Add a handoff" fills in are within one absence, share no day with another of that
-  person's handoffs, have a working day, and end on or after the request's date. It's only tested
-  that they're the whole of the earliest such run, and are filled in whenever there is one.
-
-**Only tested.**
-
-- That the page asks about what was typed, and shows what was found. The slip and its suggestion,
-  the trail, the chart, the calendar and the table are compared with a plain model, on generated
-  charts of five people, with generated weeks, holidays and days off.
-- That "Set up this handoff" fills the form with the suggestion, and changes nothing until Save.
-- That a chart with seven working days, no holidays and no days off gets the answers that it did
-  before there were any, and that the old sample opens so from a file or from the browser.
-- That a request which reaches none of its requester's reports has the trail that it would have if
-  they had none.
-- That a typed requester is taken or pointed out, on generated names and ways of leaving the field.
-- The note about a shared name, and the reading of sums.
-- That each form proposes the right change. Each field is edited alone, and the whole chart is read
-  back.
-- That the unreadable download is the latest, and that it opens as it was saved once it's mended.
-- That someone new never gets the id of someone who has gone. Ids are random, so this is only very
-  likely.
-- The trail's words, the "Who's away" lanes, the chart's layout and lines, what's in sight, undo,
-  saving, files, and edits from two tabs.
-- That with 5,000 people a key shows within half a second, and Everyone within five, which
-  test/large_company.py times in Chromium. That the table never shows an earlier request's rows.
-- That nothing outside the search panics or hangs.
+- A removal checks only the leaver's own record for changes, and not who reports or hands off to
+  them.
+- Every unreadable chart stays in the browser's storage. Large ones can fill it and stop all saving,
+  and nothing on the page discards them.
+- A tab whose save failed stays unsaved once another tab has saved. Its warning stays too.
+- If the saved chart is damaged while the page is open, the warning says "this is the sample",
+  though the last good chart shows until a reload.
 
 ## The code
 
 | In site/src | Job |
 |-|-|
-| people, problems, org | What a chart is, and how it changes |
-| weekdays, schedule | When the company works |
-| turns | The few days that stand for all later ones |
-| attempts, routing, coverage | Who signs, on one day and on many |
+| people, weekdays, schedule, problems | A person's record, when the company works, and what makes a chart sound |
+| org, org/ | A chart and its lookups, its saved shape, its changes and their specification |
+| attempts, routing, coverage, turns | Who signs, on one day and on many |
 | suggestions | The handoff that would get a stuck request signed |
-| proofs/ | The lemmas behind the claims about who signs, and when |
-| steps, wording, layout, drawing | The trail's words and the chart's geometry |
-| sums | Reading a sum that's typed |
-| sample, chart_file | The first chart, and the file format |
-| company, asking, screen | The page's state |
-| The rest | Views, starting from app.stet |
+| proofs/ | The lemmas, in a file for each module that has any |
+| names, sums | Comparing and finding names, and reading a typed sum |
+| steps, wording | The words of the trail and the slip |
+| layout, drawing, close_up | Where the cards and lines go, and what a phone shows of them |
+| sample, stored, chart_file | The first chart, what the browser stores, and the file format |
+| company, unreadable, asking, clock, screen, phone_canvas | The page's state |
+| form_parts, entry_list | How every form is saved, and how every entry is deleted |
+| The other .stet files | Views, starting from app.stet |
+| helpers.tests, page_helpers.tests, model.tests | What the tests share |
+
+The spec functions and the tests' plain models look like copies of the code on purpose. Keep them
+apart from it, so that one slip can't change both.
 
 The page uses Stet's look, icons, avatar, combobox, dialog, menus, tabs, toasts, tooltips, uploads,
 data_table, zoomable and undo. It leaves out these parts:
 
-- tree_view, since an outline gives each person one parent, and can't show stand-ins or dotted lines.
-- panes, since the page scrolls as one document, and becomes one column on a phone.
-- shortcuts, since its few commands are all buttons.
-- toasts for a name that wasn't taken, since a phone's keyboard would cover one, and it could go on
-  naming someone who's no longer asking.
-- combobox inside the dialogs, where a plain select can't be left with half a name in it.
+- tree_view gives each person one parent, so it can't show stand-ins or dotted lines.
+- panes don't suit a page that scrolls as one document, and becomes one column on a phone.
+- shortcuts aren't needed, since the few commands are all buttons.
+- toasts aren't used for a name that wasn't taken. A phone's keyboard would cover one, and it could
+  go on naming someone who's no longer asking.
+- combobox isn't used in the dialogs, where a plain select can't be left with half a name in it.
